@@ -1,7 +1,7 @@
 import ./survey { Point }
 
 // Each span takes a minute to walk, and `minutes` has each box's time to test.
-fn street(weights: List<Size>, minutes: List<Size?>) -> Survey {
+pub fn street(weights: List<Size>, minutes: List<Size?>) -> Survey {
   points = List.filled_by(weights.size + 1, point => Point {
     seconds_from_cabinet: point * 60,
     test_seconds: if 0 < point < weights.size {
