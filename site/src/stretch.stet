@@ -7,3 +7,5 @@ pub data Stretch { from: Size, to: Size }
 pub fn Stretch.has_span(self, span: Int) -> Bool { @from <= span < @to }
 
 pub fn Stretch.span_count(self) -> Size { max(@to - @from, 0) }
+
+pub fn Stretch.covers(self, other: Stretch) -> Bool { @from <= other.from and other.to <= @to }
