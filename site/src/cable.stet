@@ -1,0 +1,110 @@
+// The cable as the technician describes it, and its translation into the planner's numbers.
+import json { Json }
+import ./span { Span, Unit }
+import ./survey { Point, Survey }
+
+// Planning takes time that grows with the cube of this, and has to keep up on a phone.
+pub const max_boxes = 50
+
+pub type Minutes = Int where 0 <= it <= 999, "Enter whole minutes, from 0 to 999."
+
+pub table Access | label: Str {
+  sidewalk       | "In the sidewalk"
+  buried         | "Buried or stuck lid"
+  in_lane        | "In a traffic lane"
+}
+
+pub table Pace | label: Str | meters_a_minute: Int {
+  slow         | "Slow"     | 40
+  steady       | "Steady"   | 60
+  brisk        | "Brisk"    | 80
+}
+
+pub data Timings is Json {
+  pace: Pace = :steady,
+  testing: Minutes = 6,
+  freeing_lid: Minutes = 10,
+  closing_lane: Minutes = 25,
+}
+
+pub data RoadBox is Json {
+  key id: Int,
+  landmark: Text = "",
+  access: Access = :sidewalk,
+  is_unreachable: Bool = false,
+  // This is the span that arrives from the cabinet's side.
+  span: Span = Span {},
+}
+
+// Unlike a point's number, a place means the same after boxes are added, moved or removed.
+pub type Place = cabinet | box(id: Int) | button
+
+pub data Cable is Json {
+  boxes: List<RoadBox> = [],
+  last_span: Span = Span {},
+  unit: Unit = :meters,
+  timings: Timings = Timings {},
+} where boxes.size <= max_boxes
+
+pub fn Cable.span_count(self) -> Size { @boxes.size + 1 }
+
+pub fn Cable.spans(self) -> List<Span> { @boxes.map(box => box.span) + [@last_span] }
+
+// This is none at the cabinet and at the button.
+pub fn Cable.box_at(self, point: Size) -> read RoadBox? { @boxes.get(point - 1) }
+
+pub fn Cable.is_unreachable(self, point: Size) -> Bool { @box_at(point)?.is_unreachable else false }
+
+pub fn Cable.place_at(self, point: Size) -> Place {
+  if @box_at(point) is some(box) { return :box(box.id) }
+  if point == 0 { :cabinet } else { :button }
+}
+
+pub fn Cable.point_of(self, place: Place) -> Size? {
+  claim if result is some(point) { point <= @span_count() and @place_at(point) == place }
+
+  match place {
+    :cabinet => 0
+    :box(id) => (try @boxes.find_where(box => box.id == id)) + 1
+    :button => @span_count()
+  }
+}
+
+pub fn Cable.distance(self, from: Size, to: Size) -> Int {
+  @spans()[min(from, to)..max(from, to)].sum(span => Int(span.length))
+}
+
+// The time that it takes to get at a box's wires, before any testing.
+pub fn Timings.minutes_to_open(self, access: Access) -> Minutes {
+  match access {
+    :sidewalk => 0
+    :buried => @freeing_lid
+    :in_lane => @closing_lane
+  }
+}
+
+pub fn Cable.survey(self) -> Survey {
+  claim result.span_count() == @span_count()
+  claim every point in 0..=@span_count() {
+    result.can_test(point) == (1 <= point <= @boxes.size and not @boxes[point - 1].is_unreachable)
+  }
+
+  Survey {
+    points: List.filled_by(@span_count() + 1, point => Point {
+      seconds_from_cabinet: @seconds_from_cabinet(point),
+      test_seconds: @test_seconds(point),
+    }),
+    weights: @spans().map(span => span.weight(@unit)),
+  }
+}
+
+fn Cable.seconds_from_cabinet(self, point: Size) -> Size {
+  millimeters = @distance(0, point) * @unit.millimeters
+  millimeters * 60 / (@timings.pace.meters_a_minute * 1000)
+}
+
+fn Cable.test_seconds(self, point: Size) -> Size? {
+  box = try @box_at(point)
+  if box.is_unreachable { return none }
+  (@timings.minutes_to_open(box.access) + @timings.testing) * 60
+}

@@ -1,0 +1,36 @@
+// One run of cable between two neighboring points, and how likely it is to hold the break.
+import json { Json }
+
+pub type Length = Int where 1 <= it <= 99_999, "Enter a whole number from 1 to 99,999."
+
+pub table Unit | symbol: Str | millimeters: Size {
+  meters       | "m"         | 1000
+  feet         | "ft"        | 305
+}
+
+// A hazard makes a break as likely as so many more meters of undisturbed cable would. These are
+// rules of thumb, and aren't measured failure rates.
+pub table Hazard | label: Str       | meters: Size {
+  digging        | "Recent digging" | 300
+  flooding       | "Flooding"       | 100
+  old_splice     | "Old splice"     | 150
+}
+
+// Water gets into an old splice, so the two together are worse than their sum.
+pub const wet_splice_meters = 150
+
+pub data Span is Json { length: Length = 30, hazards: List<Hazard> = [] }
+
+pub fn Span.set_hazard(edit self, hazard: Hazard, is_present: Bool) {
+  @hazards = Hazard.all.filter(it => if it == hazard { is_present } else { @hazards.has(it) })
+}
+
+// The millimeters of undisturbed cable that would be as likely to break as this span is.
+pub fn Span.weight(self, unit: Unit) -> Size {
+  // No answer about a span's history rules it out. Only a test can do that.
+  claim result > 0
+
+  var meters: Size = Hazard.all.filter(it => @hazards.has(it)).sum(it => it.meters)
+  if @hazards.has(:flooding) and @hazards.has(:old_splice) { meters += wet_splice_meters }
+  @length * unit.millimeters + meters * 1000
+}
