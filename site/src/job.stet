@@ -1,0 +1,92 @@
+// One fault from start to finish: the cable, where the technician stands, and all that she has
+// measured. Everything that the page advises is worked out from this.
+import json { Json }
+import ./bypass { Bypass, SpareTest }
+import ./cable { Cable, Place }
+import ./readings { Continuity, Reading, clears }
+import ./search { Step }
+import ./stretch { Stretch }
+
+pub data BoxResult is Json { box_id: Int, toward_cabinet: Continuity, toward_button: Continuity }
+
+pub data SpareResult is Json { wire: Text, from: Place, to: Place, is_good: Bool }
+
+pub data Job is Json {
+  title: Text = "",
+  cable: Cable = Cable {},
+  spares: List<Text> = [],
+  standing: Place = :cabinet,
+  results: List<BoxResult> = [],
+  spare_results: List<SpareResult> = [],
+}
+
+pub data Repair { gap: Stretch, bypass: Bypass }
+
+pub fn Job.standing_point(self) -> Size { @cable.point_of(@standing) else 0 }
+
+// This is none if the result's box isn't on the cable.
+pub fn BoxResult.placed_on(self, cable: Cable) -> Reading? {
+  box = try cable.point_of(:box(@box_id))
+  Reading { box, toward_cabinet: @toward_cabinet, toward_button: @toward_button }
+}
+
+pub fn SpareResult.placed_on(self, cable: Cable) -> SpareTest? {
+  (one, other) = (try cable.point_of(@from), try cable.point_of(@to))
+  over = Stretch { from: min(one, other), to: max(one, other) }
+  SpareTest { wire: @wire, over, is_good: @is_good }
+}
+
+pub fn Job.readings(self) -> List<Reading> { @results.filter_map(it => it.placed_on(@cable)) }
+
+pub fn Job.spare_tests(self) -> List<SpareTest> {
+  @spare_results.filter_map(it => it.placed_on(@cable))
+}
+
+pub fn Job.suspects(self) -> Stretch {
+  claim every span in 0..@cable.span_count() {
+    result.has_span(span) == not (any reading in @readings() { clears(reading, span) })
+  }
+
+  readings.suspects(@cable.span_count(), @readings())
+}
+
+pub fn Job.step(self) -> Step {
+  claim if result is :test_next(candidates) {
+    every it in candidates {
+      1 <= it.box <= @cable.boxes.size and not @cable.boxes[it.box - 1].is_unreachable
+    }
+  }
+
+  search.next_step(@cable.survey(), @readings(), @standing_point())
+}
+
+pub fn Job.repair(self, fault: Stretch) -> Repair {
+  require fault.from < fault.to <= @cable.span_count()
+  claim result.gap.covers(fault)
+
+  // Neither the spare's test nor its splices are asked for at an unreachable box.
+  claim not @cable.is_unreachable(result.gap.from) and not @cable.is_unreachable(result.gap.to)
+  claim if result.bypass is :use_spare(wire) {
+    any it in @spare_tests() {
+      it.wire == wire
+        and it.is_good
+        and it.over.from <= result.gap.from
+        and result.gap.to <= it.over.to
+    }
+  }
+
+  gap = bypass.gap_around(@cable.survey(), fault)
+  Repair { gap, bypass: bypass.choose(@spares, gap, @spare_tests()) }
+}
+
+// She has just made the test, so that's where she now stands.
+pub fn Job.record(edit self, measured: BoxResult) {
+  @results.push(measured)
+  @standing = :box(measured.box_id)
+}
+
+pub fn Job.set_unreachable(edit self, box_id: Int, is_unreachable: Bool) {
+  for edit box in @cable.boxes {
+    if box.id == box_id { box.is_unreachable = is_unreachable }
+  }
+}

@@ -1,0 +1,38 @@
+import ./example { harbor_road }
+
+fn broken_between_7_and_8() -> Job {
+  var job = harbor_road()
+  job.record(BoxResult { box_id: 8, toward_cabinet: :open, toward_button: :continuous })
+  job.record(BoxResult { box_id: 7, toward_cabinet: :continuous, toward_button: :open })
+  job
+}
+
+const fault = Stretch { from: 7, to: 8 }
+
+test "results move her to their box, and end at the span between them" {
+  job = broken_between_7_and_8()
+  expect job.standing_point() == 7
+  expect job.step() == :found(fault)
+}
+
+test "results stay with their boxes when the numbering changes" {
+  var job = broken_between_7_and_8()
+  _ = job.cable.boxes.remove(0)
+  expect job.standing_point() == 6
+  expect job.step() == :found(Stretch { from: 6, to: 7 })
+}
+
+test "a spare can be tested from either end" {
+  var job = broken_between_7_and_8()
+  job.spare_results.push(SpareResult { wire: "Blue", from: :box(8), to: :box(7), is_good: true })
+  expect job.repair(fault) == Repair { gap: fault, bypass: :use_spare("Blue") }
+}
+
+test "losing a box at the gap's end widens the gap, and the old test no longer covers it" {
+  var job = broken_between_7_and_8()
+  job.spare_results.push(SpareResult { wire: "Blue", from: :box(7), to: :box(8), is_good: true })
+  job.set_unreachable(8, true)
+  expect job.step() == :found(fault)
+  expect job.repair(fault)
+    == Repair { gap: Stretch { from: 7, to: 9 }, bypass: :test_spare("Orange") }
+}
