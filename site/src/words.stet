@@ -1,0 +1,41 @@
+// How the page names places and writes its figures.
+import ./cable { Cable }
+import ./stretch { Stretch }
+
+// A point's name inside a sentence, such as "box 3" or "the cabinet".
+pub fn place(cable: Cable, point: Size) -> Text {
+  match cable.place_at(point) {
+    :cabinet => "the cabinet"
+    :box(_) => "box {point}"
+    :button => "the button"
+  }
+}
+
+// A point's name where it stands alone, such as "Box 3 · Bus shelter".
+pub fn title(cable: Cable, point: Size) -> Text {
+  box = cable.box_at(point) else return if point == 0 { "Cabinet" } else { "Button" }
+  if box.landmark.is_blank() { "Box {point}" } else { "Box {point} · {box.landmark.trim()}" }
+}
+
+pub fn between(cable: Cable, stretch: Stretch) -> Text {
+  "between {place(cable, stretch.from)} and {place(cable, stretch.to)}"
+}
+
+pub fn distance(cable: Cable, from: Size, to: Size) -> Text {
+  "{cable.distance(from, to).with_commas()} {cable.unit.symbol}"
+}
+
+pub fn minutes(seconds: Int) -> Text {
+  if 0 < seconds < 30 { "<1 min" } else { "{((seconds + 30) / 60).with_commas()} min" }
+}
+
+// Rounding never turns a chance into an impossibility or a certainty.
+pub fn percent(part: Int, whole: Int) -> Text {
+  rounded = (part * 200 + whole) / (whole * 2)
+  if rounded == 0 and part > 0 { return "<1%" }
+  if rounded == 100 and part < whole { return ">99%" }
+  "{rounded}%"
+}
+
+expect [0, 29, 30, 89, 90].map(minutes) == ["0 min", "<1 min", "1 min", "1 min", "2 min"]
+expect [1, 125, 999, 1000].map(part => percent(part, 1000)) == ["<1%", "13%", ">99%", "100%"]
