@@ -3,6 +3,7 @@
 import json { Json }
 import ./bypass { Bypass, SpareTest }
 import ./cable { Cable, Place }
+import ./planner { Candidate }
 import ./readings { Continuity, Reading, clears }
 import ./search { Step }
 import ./stretch { Stretch }
@@ -58,6 +59,12 @@ pub fn Job.step(self) -> Step {
   }
 
   search.next_step(@cable.survey(), @readings(), @standing_point())
+}
+
+// How long the rest of the search takes on average, if this candidate is tested next.
+pub fn Job.expected_seconds(self, candidate: Candidate) -> Int {
+  left = @suspects()
+  candidate.cost / @cable.survey().weight(left.from, left.to)
 }
 
 pub fn Job.repair(self, fault: Stretch) -> Repair {

@@ -18,7 +18,7 @@ pub view Street(job: Job, step: Step) {
     <div class="scroller" tabindex="0" role="img" aria-label={description(job)}>
       <div class="scene" style.min-width="{F64(@count) * 1.4 + 2.5}rem">
         <div class="track">
-          <Spans job={job} is_found={step is :found(_)}/>
+          <Spans job={job} step={step}/>
           <div class="point" style.left="0%"><figures.Cabinet/><div class="riser"></div></div>
           for index, box in job.cable.boxes {
             <Pit box={box} number={index + 1} style.left="{across(index + 1, @count)}%"/>
@@ -47,14 +47,14 @@ fn description(job: Job) -> Text {
   "The cable is suspect {words.between(job.cable, suspects)}. {standing}"
 }
 
-view Spans(job: Job, is_found: Bool) {
+view Spans(job: Job, step: Step) {
   live suspects = job.suspects()
   live weights = job.cable.survey().weights
 
   for index, span in job.cable.spans() key index {
     state: SpanState = if not @suspects.has_span(index) {
       :cleared
-    } else if is_found {
+    } else if step is :found(_) {
       :faulty
     } else {
       :suspect
@@ -63,6 +63,9 @@ view Spans(job: Job, is_found: Bool) {
       <Ground span={span} length={words.distance(job.cable, index, index + 1)}/>
       if state == :cleared {
         <div class="chance"><Icon name={icons.check}/></div>
+      } else if step is :unexplained(_) {
+        // The chances assume one break, so they'd mean nothing here.
+        <div class="chance">"?"</div>
       } else {
         <Chance weight={@weights[index]} among={@weights[@suspects.from..@suspects.to]}/>
       }

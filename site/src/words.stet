@@ -1,5 +1,6 @@
 // How the page names places and writes its figures.
 import ./cable { Cable }
+import ./readings { Conflict }
 import ./stretch { Stretch }
 
 // A point's name inside a sentence, such as "box 3" or "the cabinet".
@@ -23,6 +24,22 @@ pub fn between(cable: Cable, stretch: Stretch) -> Text {
 
 pub fn distance(cable: Cable, from: Size, to: Size) -> Text {
   "{cable.distance(from, to).with_commas()} {cable.unit.symbol}"
+}
+
+pub fn way(cable: Cable, from: Size, to: Size) -> Text {
+  if from == to { return "you're already there" }
+  "{distance(cable, from, to)} toward the {if to < from { "cabinet" } else { "button" }}"
+}
+
+pub fn conflict(found: Conflict) -> Text {
+  match found {
+    :open_both_ways(box) =>
+      "The wire is open both ways from box {box}. That takes a break on each side of it."
+    :continuous_both_ways(box) =>
+      "The wire is continuous both ways from box {box}. That leaves no span to be broken."
+    :disagreement(before, beyond) =>
+      "One result puts the break before box {before}, and another puts it beyond box {beyond}."
+  }
 }
 
 pub fn minutes(seconds: Int) -> Text {

@@ -1,0 +1,77 @@
+// Tells the technician which box to test, and asks for the result.
+import icons { Icon }
+import widgets/menus
+import ./cable { RoadBox }
+import ./job { BoxResult, Job }
+import ./planner { Candidate }
+import ./reading_form { ReadingForm }
+import ./session
+import ./words
+
+pub view RequestCard(job: Job, best: Candidate) {
+  box = job.cable.box_at(best.box) else return
+
+  <section class="panel advice">
+    <hgroup aria-live="polite">
+      <p class="eyebrow">"Test next"</p>
+      <h2 id="advice" tabindex="-1">{words.title(job.cable, best.box)}</h2>
+    </hgroup>
+    <Costs job={job} best={best} box={box}/>
+    <p>"Part the dead wire's splice, meter each half to ground, and join it again."</p>
+    <ReadingForm key={box.id} box_id={box.id} on.record={record(value)}>
+      // In a menu, a double tap can't also strike out the next box that's requested.
+      <menus.Menu class="ghost">
+        view label() { <Icon name={icons.ban}/>"It's unreachable" }
+        <menus.MenuItem on.click={skip(box.id, is_there: false)}>
+          "I can't get there"
+        </menus.MenuItem>
+        <menus.MenuItem on.click={skip(box.id, is_there: true)}>
+          "I'm there, but can't open it"
+        </menus.MenuItem>
+      </menus.Menu>
+    </ReadingForm>
+  </section>
+}
+
+pub fn record(measured: BoxResult) {
+  session.change(it => it.record(measured))
+  Window.focus("advice")
+}
+
+fn skip(box_id: Int, is_there: Bool) {
+  session.change(it => {
+    it.set_unreachable(box_id, true)
+    if is_there { it.standing = :box(box_id) }
+  })
+
+  Window.focus("advice")
+}
+
+view Costs(job: Job, best: Candidate, box: RoadBox) {
+  live from = job.standing_point()
+  live survey = job.cable.survey()
+
+  <dl class="costs">
+    <div>
+      <dt>"Walk"</dt>
+      <dd>{words.minutes(@survey.walk_seconds(@from, best.box))}</dd>
+      <dd>{words.way(job.cable, @from, best.box)}</dd>
+    </div>
+    <div>
+      <dt>"At the box"</dt>
+      <dd>{words.minutes(@survey.visit_seconds(best.box, best.box))}</dd>
+      <dd>
+        match box.access {
+          :sidewalk => "no lane closure"
+          :buried => "free the lid first"
+          :in_lane => <strong class="warning">"close the lane first"</strong>
+        }
+      </dd>
+    </div>
+    <div>
+      <dt>"To finish"</dt>
+      <dd>{words.minutes(job.expected_seconds(best))}</dd>
+      <dd>"on average, this test included"</dd>
+    </div>
+  </dl>
+}

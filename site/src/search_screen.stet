@@ -1,0 +1,50 @@
+// The screen for the roadside: what to do now, and what has been done.
+import ./conflict_card { ConflictCard }
+import ./fault_card { FaultCard }
+import ./job { Job }
+import ./request_card { RequestCard }
+import ./search { Step }
+import ./session
+import ./words
+
+pub view SearchScreen(job: Job, step: Step) {
+  <div class="two-columns">
+    <div>
+      match step {
+        :test_next(candidates) => <RequestCard job={job} best={candidates[0]}/>
+        :found(fault) => <FaultCard job={job} fault={fault}/>
+        :unexplained(conflict) => <ConflictCard conflict={conflict}/>
+      }
+    </div>
+    <div><Whereabouts job={job}/></div>
+  </div>
+}
+
+view Whereabouts(job: Job) {
+  <section class="panel">
+    <label>
+      "You are at"
+      <select value={job.standing_point()} on.change={move_to(value)}>
+        for point in 0..=job.cable.span_count() {
+          <option value="{point}">{words.title(job.cable, point)}</option>
+        }
+      </select>
+    </label>
+    for index, box in job.cable.boxes if box.is_unreachable {
+      <div class="row">
+        <span class="status danger">"Box {index + 1} is unreachable"</span>
+        <button
+          class="small end"
+          aria-label="Reachable now: box {index + 1}"
+          on.click={reopen(box.id)}
+        >
+          "Reachable now"
+        </button>
+      </div>
+    }
+  </section>
+}
+
+fn move_to(point: Size) { session.change(it => it.standing = it.cable.place_at(point)) }
+
+fn reopen(box_id: Int) { session.change(it => it.set_unreachable(box_id, false)) }

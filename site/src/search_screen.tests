@@ -1,0 +1,99 @@
+// The expected times here come from a separate calculation, made with probabilities.
+import test_tabs { css, open_tab }
+import ./steps { advice, chances, record, skip }
+
+with test_tabs
+
+test "a search goes from box to box, and ends at the faulty span" {
+  tab = open_tab("/")
+  expect advice(tab) == "Box 8 · New hydrant"
+  expect tab.texts(css(".costs dt + dd")) == ["5 min", "6 min", "32 min"]
+  expect tab.is_visible("320 m toward the button")
+
+  record(tab, "continuous", "open")
+  expect advice(tab) == "Box 10 · Creek culvert"
+  expect tab.texts(css(".costs dt + dd")) == ["2 min", "6 min", "22 min"]
+  expect chances(tab) == "- - - - - - - - 6% 21% 63% 8% 1%"
+
+  record(tab, "open", "continuous")
+  expect advice(tab) == "Box 9 · Depot driveway"
+  expect tab.texts(css(".costs dt + dd")) == ["1 min", "31 min", "32 min"]
+  expect tab.is_visible("50 m toward the cabinet") and tab.is_visible("close the lane first")
+
+  record(tab, "continuous", "open")
+  expect advice(tab) == "The break is between box 9 and box 10"
+  expect tab.is_visible("Box 9 · Depot driveway → Box 10 · Creek culvert, 50 m of cable")
+  expect chances(tab) == "- - - - - - - - - 100% - - -"
+  expect tab.texts(css(".span.faulty .length")) == ["50 m"]
+  expect tab.is_focused(css("#advice"))
+}
+
+test "the choice follows where she stands, and half an answer doesn't follow it" {
+  tab = open_tab("/")
+  tab.click("Toward the cabinet: open")
+  tab.type("You are at", "Button")
+  expect advice(tab) == "Box 10 · Creek culvert"
+  expect tab.attribute(css(".technician"), "style") is some(here) and here.contains("left: 100%")
+  expect tab.attribute(css(".target"), "style") is some(next) and next.contains("left: 76.92")
+  tab.click("Toward the button: continuous")
+  expect tab.is_disabled("Record result")
+}
+
+test "an unreachable box is passed over, from wherever she found that out" {
+  tab = open_tab("/")
+  skip(tab)
+  expect advice(tab) == "Box 7 · Bakery" and tab.is_visible("260 m toward the button")
+  expect tab.texts(css(".unreachable .pit")) == ["8"]
+  tab.click("Reachable now: box 8")
+  skip(tab, why: "I'm there, but can't open it")
+  expect advice(tab) == "Box 7 · Bakery" and tab.is_visible("60 m toward the cabinet")
+}
+
+test "a search that an unreachable box cuts short goes on once it can be reached" {
+  tab = open_tab("/")
+  record(tab, "continuous", "open")
+  record(tab, "open", "continuous")
+  skip(tab)
+  expect advice(tab) == "The break is between box 8 and box 10"
+  expect tab.has_text(css(".fault"), "That's 2 spans.")
+  expect chances(tab) == "- - - - - - - - 23% 77% - - -"
+  tab.click("Reachable now: box 9")
+  expect advice(tab) == "Box 9 · Depot driveway"
+}
+
+test "a break in the last span comes with a warning about that end's strap" {
+  tab = open_tab("/")
+  for _ in 0..4 { record(tab, "continuous", "open") }
+  expect advice(tab) == "The break is between box 12 and the button"
+  expect tab.texts(css(".fault .alert"))
+    == ["Check the ground strap at the button. A loose one reads just like this break."]
+}
+
+test "the same reading both ways is reported, and no box is requested" {
+  both = each("open", "continuous")
+  tab = open_tab("/")
+  record(tab, both, both)
+  expect advice(tab) == "One break can't explain these results"
+  expect tab.has_text(css(".conflict"), "The wire is {both} both ways from box 8.")
+  expect tab.count(css(".target")) == 0
+  expect not chances(tab).contains("%")
+}
+
+test "a result can be undone and redone, and outlasts a reload" {
+  tab = open_tab("/")
+  record(tab, "open", "continuous")
+  tab.click("Undo")
+  expect advice(tab) == "Box 8 · New hydrant" and tab.is_visible("320 m toward the button")
+  tab.click("Redo")
+  tab.reload()
+  expect advice(tab) == "Box 7 · Bakery"
+}
+
+test "two tabs share a job, and neither can undo the other's result" {
+  (first, second) = (open_tab("/"), open_tab("/"))
+  second.click("Toward the cabinet: open")
+  record(first, "continuous", "open")
+  expect second.count(css("[aria-pressed=true]")) == 0
+  record(second, "continuous", "open")
+  expect advice(first) == "Box 11 · Park gate" and first.is_disabled("Undo")
+}

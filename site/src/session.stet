@@ -1,0 +1,33 @@
+// The job that's open. It's saved at each change, since a phone may drop the page at any time.
+import storage
+import extra/undo
+import ./example
+import ./job { Job }
+
+var history = undo.History<Job>.new(max_steps: 200)
+
+// If another tab changes the job, undoing here would erase that tab's work.
+live saved = storage.slot("job", example.harbor_road(), on.outside_change: @history.clear())
+
+pub live current = @saved.value
+pub live step = @current.step()
+pub live can_undo = @history.can_undo()
+pub live can_redo = @history.can_redo()
+
+// Every change goes through here, so every change can be undone.
+pub fn change(make_change: pure fn(edit Job)) {
+  @saved.read_again()
+  var changed = copy @saved.value
+  @history.change(edit changed, make_change)
+  @saved.set(changed)
+}
+
+pub fn undo_change() {
+  var changed = copy @saved.value
+  if @history.undo(edit changed) { @saved.set(changed) }
+}
+
+pub fn redo_change() {
+  var changed = copy @saved.value
+  if @history.redo(edit changed) { @saved.set(changed) }
+}

@@ -1,0 +1,20 @@
+// Steps and questions that the page tests share.
+import test_tabs { BrowserTab, css }
+
+pub fn record(tab: BrowserTab, toward_cabinet: Str, toward_button: Str) {
+  tab.click("Toward the cabinet: {toward_cabinet}")
+  tab.click("Toward the button: {toward_button}")
+  tab.click("Record result")
+}
+
+pub fn skip(tab: BrowserTab, why: Str = "I can't get there") {
+  tab.click("It's unreachable")
+  tab.click(why)
+}
+
+pub fn advice(tab: BrowserTab) -> Text { tab.texts(css("#advice")).join("") }
+
+// Each span's label in the drawing, with a dash for one that's drawn as cleared.
+pub fn chances(tab: BrowserTab) -> Text {
+  tab.texts(css(".chance")).map(it => if it.is_empty() { "-" } else { it }).join(" ")
+}
