@@ -48,3 +48,10 @@
   letter-spacing: 0.07em;
   text-transform: uppercase;
 }
+
+/* A list of things that were measured, each with a button that removes it. */
+.entries { padding: 0; list-style: none; }
+.entries:not(:has(li)) { display: none; }
+.entries li { display: flex; gap: 0.5rem; margin: 0; padding-block: 0.5rem; border-top: 1px solid var(--border); }
+.entries li > div { display: flex; flex: 1; flex-direction: column; justify-content: center; min-width: 0; font-size: 0.9rem; }
+.entries small { color: var(--muted-foreground); font-size: 0.85rem; }

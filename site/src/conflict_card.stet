@@ -32,5 +32,6 @@ pub view ConflictCard(conflict: Conflict) {
         }
       }
     </ul>
+    <p>"If a result was wrong, remove it under Results, and the search goes on."</p>
   </section>
 }

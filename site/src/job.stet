@@ -88,6 +88,8 @@ pub fn Job.repair(self, fault: Stretch) -> Repair {
 
 // She has just made the test, so that's where she now stands.
 pub fn Job.record(edit self, measured: BoxResult) {
+  // Another tab may have removed the box while its form was open.
+  if @cable.point_of(:box(measured.box_id)) is none { return }
   @results.push(measured)
   @standing = :box(measured.box_id)
 }

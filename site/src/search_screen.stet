@@ -2,7 +2,9 @@
 import ./conflict_card { ConflictCard }
 import ./fault_card { FaultCard }
 import ./job { Job }
+import ./other_test { OtherTestDialog }
 import ./request_card { RequestCard }
+import ./results_panel { ResultsPanel }
 import ./search { Step }
 import ./session
 import ./words
@@ -16,8 +18,12 @@ pub view SearchScreen(job: Job, step: Step) {
         :unexplained(conflict) => <ConflictCard conflict={conflict}/>
       }
     </div>
-    <div><Whereabouts job={job}/></div>
+    <div>
+      <Whereabouts job={job}/>
+      <ResultsPanel job={job}/>
+    </div>
   </div>
+  <OtherTestDialog cable={job.cable}/>
 }
 
 view Whereabouts(job: Job) {

@@ -7,6 +7,12 @@ pub fn record(tab: BrowserTab, toward_cabinet: Str, toward_button: Str) {
   tab.click("Record result")
 }
 
+pub fn record_at(tab: BrowserTab, box: Str, toward_cabinet: Str, toward_button: Str) {
+  tab.click("Record a test at another box")
+  tab.type("Tested at", box)
+  record(tab, toward_cabinet, toward_button)
+}
+
 pub fn skip(tab: BrowserTab, why: Str = "I can't get there") {
   tab.click("It's unreachable")
   tab.click(why)

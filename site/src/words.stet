@@ -1,6 +1,6 @@
 // How the page names places and writes its figures.
 import ./cable { Cable }
-import ./readings { Conflict }
+import ./readings { Conflict, Reading, suspects }
 import ./stretch { Stretch }
 
 // A point's name inside a sentence, such as "box 3" or "the cabinet".
@@ -29,6 +29,23 @@ pub fn distance(cable: Cable, from: Size, to: Size) -> Text {
 pub fn way(cable: Cable, from: Size, to: Size) -> Text {
   if from == to { return "you're already there" }
   "{distance(cable, from, to)} toward the {if to < from { "cabinet" } else { "button" }}"
+}
+
+pub fn reading(taken: Reading) -> Text {
+  match (taken.toward_cabinet, taken.toward_button) {
+    (:continuous, :open) => "Continuous to the cabinet, open to the button"
+    (:open, :continuous) => "Open to the cabinet, continuous to the button"
+    (:open, :open) => "Open both ways"
+    (:continuous, :continuous) => "Continuous both ways"
+  }
+}
+
+// What one reading added to those before it.
+pub fn effect(cable: Cable, taken: [Reading], index: Size) -> Text {
+  before = suspects(cable.span_count(), taken[..index]).span_count()
+  after = suspects(cable.span_count(), taken[..index + 1]).span_count()
+  if after == before { return "Cleared nothing new" }
+  "Cleared {(before - after).with_noun("span", "spans")}, leaving {after}"
 }
 
 pub fn conflict(found: Conflict) -> Text {

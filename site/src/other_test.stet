@@ -1,0 +1,47 @@
+// A dialog for a test that the page didn't request. The technician knows the street best.
+import widgets/dialog
+import ./cable { Cable }
+import ./job { BoxResult }
+import ./reading_form { ReadingForm }
+import ./request_card
+import ./words
+
+var is_open = false
+var chosen_id: Int? = none
+
+pub fn ask(box_id: Int?) {
+  @chosen_id = box_id
+  @is_open = true
+}
+
+fn record(measured: BoxResult) {
+  @is_open = false
+  request_card.record(measured)
+}
+
+pub view OtherTestDialog(cable: Cable) {
+  if not @is_open { return }
+  <dialog.Dialog aria-labelledby="other-test" on.close={@is_open = false}>
+    <div class="stack">
+      <h2 id="other-test">"Record a test"</h2>
+      <label>
+        "Tested at"
+        <select value={edit @chosen_id}>
+          <option value="">"Choose a box"</option>
+          for index, box in cable.boxes if not box.is_unreachable {
+            <option value="{box.id}">{words.title(cable, index + 1)}</option>
+          }
+        </select>
+      </label>
+      if @chosen_id is some(box_id) {
+        <ReadingForm key={box_id} box_id={box_id} on.record={record(value)}><Cancel/></ReadingForm>
+      } else {
+        <div class="row"><Cancel/></div>
+      }
+    </div>
+  </dialog.Dialog>
+}
+
+view Cancel() {
+  <button type="button" on.click={@is_open = false}>"Cancel"</button>
+}

@@ -1,0 +1,45 @@
+import test_tabs { css, open_tab }
+import ./steps { advice, chances, record, record_at, skip }
+
+with test_tabs
+
+test "each result is listed with what it cleared, and removing one brings its spans back" {
+  tab = open_tab("/")
+  record_at(tab, "Box 3 · Bus shelter", "continuous", "open")
+  record_at(tab, "Box 12 · School crossing", "open", "continuous")
+  record_at(tab, "Box 2 · Pharmacy", "continuous", "open")
+  expect tab.texts(css(".results small"))
+    == ["Cleared 3 spans, leaving 10", "Cleared 1 span, leaving 9", "Cleared nothing new"]
+  expect tab.texts(css(".results li span"))[..2] == [
+    "Continuous to the cabinet, open to the button",
+    "Open to the cabinet, continuous to the button",
+  ]
+
+  tab.click("Remove result 1")
+  expect tab.texts(css(".results strong")) == ["Box 12 · School crossing", "Box 2 · Pharmacy"]
+  expect chances(tab) == "- - 15% 4% 4% 1% 2% 26% 3% 11% 31% 4% -"
+}
+
+test "results that disagree are reported, until one is removed" {
+  tab = open_tab("/")
+  record(tab, "continuous", "open")
+  record_at(tab, "Box 5 · Mill St corner", "open", "continuous")
+  expect tab.is_visible("One result puts the break before box 5, and another puts it beyond box 8.")
+  tab.click("Remove result 2")
+  expect advice(tab) == "Box 10 · Creek culvert"
+}
+
+test "the dialog offers no unreachable box, and forgets a test that's canceled" {
+  tab = open_tab("/")
+  skip(tab)
+  tab.click("Record a test at another box")
+  expect tab.count(css("dialog option[value='7']")) == 1
+  expect tab.count(css("dialog option[value='8']")) == 0
+  tab.type("Tested at", "Box 2 · Pharmacy")
+  tab.click("Toward the cabinet: open")
+  tab.click("Cancel")
+  expect tab.count(css(".results strong")) == 0
+  tab.click("Record a test at another box")
+  tab.type("Tested at", "Box 2 · Pharmacy")
+  expect tab.count(css("[aria-pressed=true]")) == 0
+}
