@@ -63,8 +63,12 @@ pub fn Job.step(self) -> Step {
 
 // How long the rest of the search takes on average, if this candidate is tested next.
 pub fn Job.expected_seconds(self, candidate: Candidate) -> Int {
+  candidate.cost / @suspect_weight()
+}
+
+pub fn Job.suspect_weight(self) -> Int {
   left = @suspects()
-  candidate.cost / @cable.survey().weight(left.from, left.to)
+  @cable.spans()[left.from..left.to].sum(span => Int(span.weight(@cable.unit)))
 }
 
 pub fn Job.repair(self, fault: Stretch) -> Repair {

@@ -1,4 +1,5 @@
 // The screen for the roadside: what to do now, and what has been done.
+import ./comparison { Comparison }
 import ./conflict_card { ConflictCard }
 import ./fault_card { FaultCard }
 import ./job { Job }
@@ -13,7 +14,10 @@ pub view SearchScreen(job: Job, step: Step) {
   <div class="two-columns">
     <div>
       match step {
-        :test_next(candidates) => <RequestCard job={job} best={candidates[0]}/>
+        :test_next(candidates) => {
+          <RequestCard job={job} best={candidates[0]}/>
+          <Comparison job={job} candidates={candidates}/>
+        }
         :found(fault) => <FaultCard job={job} fault={fault}/>
         :unexplained(conflict) => <ConflictCard conflict={conflict}/>
       }
