@@ -13,20 +13,23 @@ pub view ResultsPanel(job: Job) {
     if @taken.is_empty() { <Preparation/> }
     <ol class="entries">
       for index, reading in @taken key (index, reading.box) {
-        <li>
-          <div>
-            <strong>{words.title(job.cable, reading.box)}</strong>
-            <span>{words.reading(reading)}</span>
-            <small>{words.effect(job.cable, @taken, index)}</small>
-          </div>
-          <button
-            class="ghost icon"
-            aria-label="Remove result {index + 1}"
-            on.click={remove(index)}
-          >
-            <Icon name={icons.x}/>
-          </button>
-        </li>
+        <Entry
+          title={words.title(job.cable, reading.box)}
+          name="result {index + 1}"
+          on.remove={remove(index)}
+        >
+          <span>{words.reading(reading)}</span>
+          <small>{words.effect(job.cable, @taken, index)}</small>
+        </Entry>
+      }
+      for index, spare in job.spare_tests() key (index, spare.wire) {
+        <Entry
+          title="Spare: {spare.wire}"
+          name="spare test {index + 1}"
+          on.remove={remove_spare_test(index)}
+        >
+          <span>{words.spare_test(job.cable, spare)}</span>
+        </Entry>
       }
     </ol>
     if job.cable.boxes.any(box => not box.is_unreachable) {
@@ -36,6 +39,17 @@ pub view ResultsPanel(job: Job) {
 }
 
 fn remove(index: Size) { session.change(it => _ = it.results.remove(index)) }
+
+fn remove_spare_test(index: Size) { session.change(it => _ = it.spare_results.remove(index)) }
+
+view Entry(title: Str, name: Str, on.remove, children: view()) {
+  <li>
+    <div><strong>{title}</strong>children()</div>
+    <button class="ghost icon" aria-label="Remove {name}" on.click={on.remove()}>
+      <Icon name={icons.x}/>
+    </button>
+  </li>
+}
 
 view Preparation() {
   <p class="muted">"None yet. Before the first test:"</p>

@@ -1,4 +1,5 @@
 // The screen for the roadside: what to do now, and what has been done.
+import ./bypass_panel { BypassPanel }
 import ./comparison { Comparison }
 import ./conflict_card { ConflictCard }
 import ./fault_card { FaultCard }
@@ -18,7 +19,10 @@ pub view SearchScreen(job: Job, step: Step) {
           <RequestCard job={job} best={candidates[0]}/>
           <Comparison job={job} candidates={candidates}/>
         }
-        :found(fault) => <FaultCard job={job} fault={fault}/>
+        :found(fault) => {
+          <FaultCard job={job} fault={fault}/>
+          <BypassPanel job={job} fault={fault}/>
+        }
         :unexplained(conflict) => <ConflictCard conflict={conflict}/>
       }
     </div>

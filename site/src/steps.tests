@@ -13,6 +13,19 @@ pub fn record_at(tab: BrowserTab, box: Str, toward_cabinet: Str, toward_button: 
   record(tab, toward_cabinet, toward_button)
 }
 
+// In the example job, two tests put the break between boxes 7 and 8.
+pub fn find_the_break(tab: BrowserTab) {
+  record(tab, "open", "continuous")
+  record(tab, "continuous", "open")
+}
+
+pub fn record_spare(tab: BrowserTab, outcome: Str) {
+  tab.type("Outcome", outcome)
+  tab.click("Record spare")
+}
+
+pub fn verdict(tab: BrowserTab) -> Text { tab.texts(css(".verdict strong")).join("") }
+
 pub fn skip(tab: BrowserTab, why: Str = "I can't get there") {
   tab.click("It's unreachable")
   tab.click(why)

@@ -1,5 +1,7 @@
 // How the page names places and writes its figures.
+import ./bypass { SpareTest }
 import ./cable { Cable }
+import ./job { Job, Repair }
 import ./readings { Conflict, Reading, suspects }
 import ./stretch { Stretch }
 
@@ -56,6 +58,20 @@ pub fn conflict(found: Conflict) -> Text {
       "The wire is continuous both ways from box {box}. That leaves no span to be broken."
     :disagreement(before, beyond) =>
       "One result puts the break before box {before}, and another puts it beyond box {beyond}."
+  }
+}
+
+pub fn spare_test(cable: Cable, taken: SpareTest) -> Text {
+  "{if taken.is_good { "Good" } else { "Failed" }} {between(cable, taken.over)}"
+}
+
+pub fn verdict(job: Job, repair: Repair) -> Text {
+  gap = between(job.cable, repair.gap)
+  match repair.bypass {
+    :use_spare(wire) => "Yes. {wire} tested good {gap}."
+    :test_spare(wire) => "Not known yet. Test {wire} {gap}."
+    :impossible if job.spares.is_empty() => "No. No spare wire is listed."
+    :impossible => "No. Every spare has failed {gap}."
   }
 }
 

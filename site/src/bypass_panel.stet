@@ -1,0 +1,125 @@
+// Says whether a spare wire can bypass the fault, and asks for the tests that would settle it.
+import ./bypass { Condition, condition }
+import ./job { Job, Repair, SpareResult }
+import ./session
+import ./stretch { Stretch }
+import ./words
+
+pub view BypassPanel(job: Job, fault: Stretch) {
+  live repair = job.repair(fault)
+
+  <section class="panel bypass">
+    <h2 id="bypass" tabindex="-1">"Can a spare wire bypass it?"</h2>
+    <Verdict job={job} repair={@repair}/>
+    if @repair.gap != fault {
+      <p>"The gap is wider than the fault, because a box beside it is unreachable."</p>
+    }
+    <div class="row conditions">
+      for wire in job.spares {
+        <ConditionBadge wire={wire} found={condition(wire, @repair.gap, job.spare_tests())}/>
+      }
+    </div>
+    match @repair.bypass {
+      :test_spare(wire) | :use_spare(wire) => {
+        // The form holds point numbers, so it has to start over whenever the job changes.
+        <details open={@repair.bypass is :test_spare(_)}>
+          <summary>"Record a spare's test"</summary>
+          <SpareForm key={job} job={job} suggested={wire} gap={@repair.gap}/>
+        </details>
+      }
+      :impossible => {}
+    }
+  </section>
+}
+
+view Verdict(job: Job, repair: Repair) {
+  (from, to) = (words.place(job.cable, repair.gap.from), words.place(job.cable, repair.gap.to))
+
+  <div
+    class="verdict"
+    class.yes={repair.bypass is :use_spare(_)}
+    class.no={repair.bypass is :impossible}
+    role="status"
+  >
+    <strong>{words.verdict(job, repair)}</strong>
+    <p>
+      match repair.bypass {
+        :use_spare(
+          _
+        ) => "Splice it in at {from} and at {to}. Then take off the straps, reconnect, and try the button."
+        :test_spare(_) => {
+          "Strap it to ground at one end, and meter it from the other. "
+          "It's good if it reads continuous, and then open once the strap is off."
+        }
+        :impossible => "Repair or replace the cable from {from} to {to}."
+      }
+    </p>
+  </div>
+}
+
+view ConditionBadge(wire: Str, found: Condition) {
+  match found {
+    :good => <span class="badge success">"{wire}: good"</span>
+    :failed => <span class="badge danger">"{wire}: failed"</span>
+    :unproven => <span class="badge">"{wire}: not proven"</span>
+  }
+}
+
+type Outcome = good | failed
+
+view SpareForm(job: Job, suggested: Str, gap: Stretch) {
+  var wire: Text = suggested
+  var from = gap.from
+  var to = gap.to
+  var outcome: Outcome? = none
+
+  fn record() {
+    measured = SpareResult {
+      wire: @wire,
+      from: job.cable.place_at(@from),
+      to: job.cable.place_at(@to),
+      is_good: (@outcome else return) == :good,
+    }
+
+    session.change(it => it.spare_results.push(measured))
+    Window.focus("bypass")
+  }
+
+  <form on.submit={record()}>
+    <label>
+      "Spare"
+      <select value={edit @wire}>
+        for spare in job.spares { <option value={spare}>{spare}</option> }
+      </select>
+    </label>
+    <label>
+      "Outcome"
+      <select value={edit @outcome}>
+        <option value="">"Choose one"</option>
+        <option value="good">"Good"</option>
+        <option value="failed">"Failed"</option>
+      </select>
+    </label>
+    <EndField label="Tested from" job={job} point={edit @from}/>
+    <EndField label="Tested to" job={job} point={edit @to}/>
+    <div class="row">
+      <button class="primary" disabled={@outcome is none or @from == @to}>"Record spare"</button>
+      if @from == @to {
+        <small class="danger">"Choose two different places."</small>
+      } else if min(@from, @to) > gap.from or max(@from, @to) < gap.to {
+        <small class="warning">"That doesn't cover the whole gap."</small>
+      }
+    </div>
+  </form>
+}
+
+view EndField(label: Str, job: Job, edit point: Size) {
+  <label>
+    {label}
+    <select value={edit @point}>
+      for choice in 0..=job.cable.span_count() if not job.cable.is_unreachable(choice) {
+        <option value="{choice}">{words.title(job.cable, choice)}</option>
+      }
+    </select>
+  </label>
+}
