@@ -13,3 +13,6 @@
 h1 { margin: 0 auto 0 0; font-size: clamp(1rem, 4vw, 1.3rem); white-space: nowrap; }
 
 main { display: flex; flex-direction: column; gap: 1rem; padding-block: 1rem 3rem; }
+
+.job-bar { display: flex; flex-wrap: wrap-reverse; align-items: center; justify-content: space-between; gap: 0.25rem 1rem; }
+main :global([role="tabpanel"]) { margin: 0; padding: 0; }

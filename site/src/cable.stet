@@ -74,6 +74,17 @@ pub fn Cable.distance(self, from: Size, to: Size) -> Int {
   @spans()[min(from, to)..max(from, to)].sum(span => Int(span.length))
 }
 
+// Adds a box just before the button, unless the cable is full.
+pub fn Cable.add_box(edit self, landmark: Str) {
+  if @boxes.size == max_boxes { return }
+  id = (@boxes.map(box => box.id).max() else 0) + 1
+  @boxes.push(RoadBox { id, landmark: landmark.trim() })
+}
+
+pub fn Cable.change_box(edit self, id: Int, make_change: pure fn(edit RoadBox)) {
+  if edit @boxes.first_where(box => box.id == id) is some(box) { make_change(edit box) }
+}
+
 // The time that it takes to get at a box's wires, before any testing.
 pub fn Timings.minutes_to_open(self, access: Access) -> Minutes {
   match access {

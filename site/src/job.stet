@@ -99,7 +99,15 @@ pub fn Job.record(edit self, measured: BoxResult) {
 }
 
 pub fn Job.set_unreachable(edit self, box_id: Int, is_unreachable: Bool) {
-  for edit box in @cable.boxes {
-    if box.id == box_id { box.is_unreachable = is_unreachable }
-  }
+  @cable.change_box(box_id, box => box.is_unreachable = is_unreachable)
+}
+
+// The tests made at a box go with it, or a later box that got its id would inherit them.
+pub fn Job.remove_box(edit self, box_id: Int) {
+  place = Place.box(box_id)
+  point = @cable.point_of(place) else return
+  if @standing == place { @standing = @cable.place_at(point - 1) }
+  @cable.boxes.retain(box => box.id != box_id)
+  @results.retain(it => it.box_id != box_id)
+  @spare_results.retain(it => it.from != place and it.to != place)
 }

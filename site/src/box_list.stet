@@ -1,0 +1,141 @@
+// The boxes in order from the cabinet, with the questions about each span between them.
+import icons { Icon }
+import extra/sortable { Sortable }
+import widgets/toasts
+import ./cable { Access, Cable, Place, RoadBox, max_boxes }
+import ./session
+import ./span { Hazard, Span }
+import ./symbols { HazardIcon }
+import ./words
+
+pub view BoxList(cable: Cable) {
+  <section class="panel" tabindex="-1">
+    <hgroup>
+      <h2>"Boxes and spans"</h2>
+      <p>
+        "How long is each span? Has anyone dug there lately, does it flood, or has it been spliced before?"
+      </p>
+    </hgroup>
+    <div>
+      <div class="terminal">"Cabinet"</div>
+      <Sortable
+        items={cable.boxes}
+        id={box => box.id}
+        name={box => if box.landmark.is_blank() { "Unnamed box" } else { box.landmark }}
+        label="Boxes, from the cabinet to the button"
+        by_handle_only={true}
+        on.move={session.change(it => value.apply(edit it.cable.boxes, box => box.id))}
+      >
+        view row(box) { <BoxRow cable={cable} box={box}/> }
+      </Sortable>
+      <div class="last-span"><SpanFields cable={cable} end={:button} span={cable.last_span}/></div>
+      <div class="terminal">"Button"</div>
+    </div>
+    <AddBox is_full={cable.boxes.size == max_boxes}/>
+  </section>
+}
+
+view BoxRow(cable: Cable, box: RoadBox) {
+  (id, number) = (box.id, cable.point_of(:box(box.id)) else return)
+
+  <div class="leg">
+    <SpanFields cable={cable} end={:box(id)} span={box.span}/>
+    <div class="box-fields">
+      <span class="numeral">"{number}"</span>
+      <input
+        class="landmark"
+        aria-label="Landmark of box {number}"
+        placeholder="Landmark"
+        value={box.landmark}
+        on.change={change_box(id, it => it.landmark = value.trim())}
+      />
+      <select
+        aria-label="Access to box {number}"
+        value={box.access}
+        on.change={change_box(id, it => it.access = value)}
+      >
+        for access in Access.all { <option value={access.name}>{access.label}</option> }
+      </select>
+      <label>
+        <input
+          type="checkbox"
+          aria-label="Unreachable: box {number}"
+          checked={box.is_unreachable}
+          on.change={change_box(id, it => it.is_unreachable = checked)}
+        />
+        "Unreachable"
+      </label>
+      <button class="ghost icon" aria-label="Remove box {number}" on.click={remove_box(id, number)}>
+        <Icon name={icons.trash_2}/>
+      </button>
+    </div>
+  </div>
+}
+
+// `end` is the place that the span leads to, coming from the cabinet.
+view SpanFields(cable: Cable, end: Place, span: Span) {
+  point = cable.point_of(end) else return
+  name = words.place(cable, point)
+
+  <div class="span-fields">
+    <label>
+      <input
+        inputmode="numeric"
+        aria-label="Length before {name}"
+        value={span.length}
+        on.change={change_span(end, it => it.length = value)}
+      />
+      "{cable.unit.symbol} from {words.place(cable, point - 1)}"
+    </label>
+    <div class="hazards">
+      for hazard in Hazard.all {
+        is_present = span.hazards.has(hazard)
+        <button
+          class="small"
+          aria-label="{hazard.label} before {name}"
+          aria-pressed={is_present}
+          on.click={change_span(end, it => it.set_hazard(hazard, not is_present))}
+        >
+          <HazardIcon hazard={hazard}/>{hazard.label}
+        </button>
+      }
+    </div>
+  </div>
+}
+
+view AddBox(is_full: Bool) {
+  var landmark = ""
+
+  fn add() {
+    typed = replace(edit @landmark, "")
+    session.change(it => it.cable.add_box(typed))
+  }
+
+  <form class="add" on.submit={add()}>
+    <input
+      aria-label="Landmark of the next box"
+      placeholder="Landmark of the next box"
+      value={edit @landmark}
+    />
+    <button disabled={is_full}><Icon name={icons.plus}/>"Add a box"</button>
+  </form>
+  if is_full {
+    <p class="muted">"The page can plan for up to {max_boxes} boxes."</p>
+  }
+}
+
+fn change_box(id: Int, make_change: pure fn(edit RoadBox)) {
+  session.change(it => it.cable.change_box(id, make_change))
+}
+
+fn change_span(end: Place, make_change: pure fn(edit Span)) {
+  match end {
+    :box(id) => change_box(id, box => make_change(edit box.span))
+    else => session.change(it => make_change(edit it.cable.last_span))
+  }
+}
+
+fn remove_box(id: Int, number: Size) {
+  session.change(it => it.remove_box(id))
+  toasts.show("Removed box {number}, with the span before it and any tests made there.")
+}

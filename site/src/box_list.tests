@@ -1,0 +1,75 @@
+import test_tabs { BrowserTab, css, open_tab }
+import ./steps { advice, chances, find_the_break, record, record_at, record_spare, verdict }
+
+with test_tabs
+
+// This leaves the last five spans, which weigh 45, 150, 440, 55 and 10.
+fn describe_after_one_test() -> BrowserTab {
+  tab = open_tab("/")
+  record(tab, "continuous", "open")
+  tab.click("Describe the cable")
+  tab
+}
+
+test "each answer about a span changes its chance, and none brings a cleared span back" {
+  tab = describe_after_one_test()
+  tab.click("Recent digging before the button")
+  expect chances(tab) == "- - - - - - - - 5% 15% 44% 6% 31%"
+  tab.click("Flooding before box 11")
+  tab.type("Length before box 9", "295")
+  tab.click("Old splice before box 2")
+  expect chances(tab) == "- - - - - - - - 30% 15% 19% 6% 31%"
+}
+
+test "a length that isn't one is refused" {
+  tab = describe_after_one_test()
+  tab.type("Length before box 9", each("0", "-4", "", "far"))
+  tab.press("enter")
+  expect chances(tab) == "- - - - - - - - 6% 21% 63% 8% 1%"
+}
+
+test "a box's name, access and reachability all reach the advice" {
+  tab = describe_after_one_test()
+  tab.type("Access to box 10", "In a traffic lane")
+  tab.type("Landmark of box 11", " Oak tree ")
+  tab.click("Show me where to test")
+  expect advice(tab) == "Box 11 · Oak tree"
+  tab.click("Describe the cable")
+  for number in 10..=12 { tab.click("Unreachable: box {number}") }
+  tab.click("Find the break")
+  expect advice(tab) == "Box 9 · Depot driveway"
+}
+
+test "a removed box takes its result along, and a new box doesn't inherit it" {
+  tab = open_tab("/")
+  record_at(tab, "Box 12 · School crossing", "continuous", "open")
+  tab.click("Describe the cable")
+  tab.click("Remove box 12")
+  tab.type("Landmark of the next box", "Gym")
+  tab.click("Add a box")
+  expect tab.value("Landmark of box 12") == "Gym" and tab.value("Landmark of the next box") == ""
+  expect not chances(tab).contains("-")
+  tab.click("Find the break")
+  expect tab.value("You are at") == "11"
+}
+
+test "a box that's moved into the faulty span is tested next" {
+  tab = open_tab("/")
+  find_the_break(tab)
+  tab.click("Describe the cable")
+  tab.focus(css("li:has([aria-label='Landmark of box 9']) > button"))
+  for key in ["space", "up", "space"] { tab.press(key) }
+  tab.click("Find the break")
+  expect advice(tab) == "Box 8 · Depot driveway"
+}
+
+test "a bypass is withdrawn when a box at its end becomes unreachable" {
+  tab = open_tab("/")
+  find_the_break(tab)
+  record_spare(tab, "Good")
+  tab.click("Describe the cable")
+  tab.click("Unreachable: box 7")
+  tab.click("Find the break")
+  expect advice(tab) == "The break is between box 7 and box 8"
+  expect verdict(tab) == "Not known yet. Test Orange between box 6 and box 8."
+}
