@@ -2,6 +2,7 @@
 import ./bypass { Condition, condition }
 import ./job { Job, Repair, SpareResult }
 import ./session
+import ./spares_field { SparesField }
 import ./stretch { Stretch }
 import ./words
 
@@ -29,6 +30,7 @@ pub view BypassPanel(job: Job, fault: Stretch) {
       }
       :impossible => {}
     }
+    <SparesField spares={job.spares}/>
   </section>
 }
 

@@ -1,6 +1,7 @@
 // One fault from start to finish: the cable, where the technician stands, and all that she has
 // measured. Everything that the page advises is worked out from this.
 import json { Json }
+import unicode
 import ./bypass { Bypass, SpareTest }
 import ./cable { Cable, Place }
 import ./planner { Candidate }
@@ -110,4 +111,14 @@ pub fn Job.remove_box(edit self, box_id: Int) {
   @cable.boxes.retain(box => box.id != box_id)
   @results.retain(it => it.box_id != box_id)
   @spare_results.retain(it => it.from != place and it.to != place)
+}
+
+// A wire keeps its first spelling, so typing "blue" doesn't make a fresh wire of a failed "Blue".
+pub fn Job.set_spares(edit self, names: [Text]) {
+  known = @spare_results.map(it => it.wire) + names.map(name => unicode.trim(name))
+  @spares.clear()
+  for name in names {
+    wire = known.first_where(it => unicode.name_key(it) == unicode.name_key(name)) else continue
+    if not wire.is_empty() and not @spares.has(wire) { @spares.push(wire) }
+  }
 }

@@ -36,3 +36,12 @@ test "losing a box at the gap's end widens the gap, and the old test no longer c
   expect job.repair(fault)
     == Repair { gap: Stretch { from: 7, to: 9 }, bypass: :test_spare("Orange") }
 }
+
+test "a spare that's taken off the list and typed again keeps its failure" {
+  var job = broken_between_7_and_8()
+  job.spare_results.push(SpareResult { wire: "Blue", from: :box(7), to: :box(8), is_good: false })
+  job.set_spares([])
+  job.set_spares([" blue ", "BLUE", " "])
+  expect job.spares == ["Blue"]
+  expect job.repair(fault).bypass == :impossible
+}

@@ -1,0 +1,39 @@
+import test_tabs { css, open_tab }
+import ./steps { find_the_break, record, record_spare, verdict }
+
+with test_tabs
+
+test "the timings and the unit reach the advice" {
+  tab = open_tab("/")
+  record(tab, "continuous", "open")
+  record(tab, "open", "continuous")
+  tab.type("You are at", "Cabinet")
+  tab.click("Describe the cable")
+  tab.type("Minutes to test at a box", "4")
+  tab.type("Extra minutes to close a lane", "40")
+  tab.type("Extra minutes to free a lid", "13")
+  tab.type("Walking pace", "Slow, 40 m a minute")
+  tab.click("Find the break")
+  expect tab.texts(css(".costs dt + dd")) == ["9 min", "44 min", "53 min"]
+
+  tab.click("Describe the cable")
+  tab.type("The lengths are in", "feet")
+  tab.type("Access to box 9", "Buried or stuck lid")
+  tab.click("Find the break")
+  expect tab.texts(css(".costs dt + dd")) == ["3 min", "17 min", "20 min"]
+  expect tab.is_visible("365 ft toward the button") and tab.is_visible("free the lid first")
+}
+
+test "a spare that's found later can be added beside the verdict, and only once" {
+  tab = open_tab("/")
+  find_the_break(tab)
+  for _ in 0..2 { record_spare(tab, "Failed") }
+  for wire in ["BLUE", "Core 7"] {
+    tab.type("Spare wires in the cable", wire)
+    tab.press("enter")
+  }
+
+  expect tab.texts(css(".conditions .badge"))
+    == ["Orange: failed", "Blue: failed", "Core 7: not proven"]
+  expect verdict(tab) == "Not known yet. Test Core 7 between box 7 and box 8."
+}
