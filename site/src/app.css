@@ -16,3 +16,5 @@ main { display: flex; flex-direction: column; gap: 1rem; padding-block: 1rem 3re
 
 .job-bar { display: flex; flex-wrap: wrap-reverse; align-items: center; justify-content: space-between; gap: 0.25rem 1rem; }
 main :global([role="tabpanel"]) { margin: 0; padding: 0; }
+.job-title { min-width: 0; margin: 0; overflow: hidden; font-weight: 600; text-overflow: ellipsis; white-space: nowrap; }
+.welcome { margin: 0; color: var(--muted-foreground); font-size: 0.9rem; }

@@ -2,6 +2,8 @@ import icons { Icon }
 import widgets/tabs
 import widgets/toasts
 import ./cable_screen { CableScreen }
+import ./example
+import ./new_job { NewJobDialog }
 import ./search_screen { SearchScreen }
 import ./session
 import ./street { Street }
@@ -12,6 +14,7 @@ table Screen | label: Str {
 }
 
 var screen = Screen.search
+var is_starting_job = false
 
 view Page() {
   <div class="page" id="top">
@@ -26,8 +29,17 @@ view Page() {
         }
       </tabs.Panel>
     </main>
+    if @is_starting_job {
+      <NewJobDialog on.start={describe_new_job()} on.close={@is_starting_job = false}/>
+    }
     <toasts.ToastList/>
   </div>
+}
+
+fn describe_new_job() {
+  @is_starting_job = false
+  @screen = :cable
+  Window.scroll_to("top")
 }
 
 fn show_advice() {
@@ -47,6 +59,14 @@ view JobBar() {
     >
       view label(tab) { {tab.label} }
     </tabs.Tabs>
+    if session.current.title == example.title {
+      <p class="welcome">
+        "In this example, a crossing's button is dead. Try some results, or "
+        <button class="link" on.click={@is_starting_job = true}>"list your own boxes"</button>"."
+      </p>
+    } else {
+      <p class="job-title">{session.current.title}</p>
+    }
   </div>
 }
 
@@ -72,6 +92,7 @@ view Masthead() {
       >
         <Icon name={icons.redo_2}/>
       </button>
+      <button class="small" on.click={@is_starting_job = true}>"New job"</button>
     </div>
   </header>
 }

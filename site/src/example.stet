@@ -3,6 +3,8 @@ import ./cable { Access, Cable, RoadBox }
 import ./job { Job }
 import ./span { Hazard, Length, Span }
 
+pub const title = "Harbor Road (an example)"
+
 pub fn harbor_road() -> Job {
   boxes: List<RoadBox> = [
     box(1, "Cabinet apron", 10),
@@ -18,11 +20,7 @@ pub fn harbor_road() -> Job {
     box(11, "Park gate", 40, hazards: [:flooding, :old_splice]),
     box(12, "School crossing", 55),
   ]
-  Job {
-    title: "Harbor Road school crossing",
-    cable: Cable { boxes, last_span: Span { length: 10 } },
-    spares: ["Orange", "Blue"],
-  }
+  Job { title, cable: Cable { boxes, last_span: Span { length: 10 } }, spares: ["Orange", "Blue"] }
 }
 
 fn box(

@@ -3,10 +3,11 @@
 import json { Json }
 import unicode
 import ./bypass { Bypass, SpareTest }
-import ./cable { Cable, Place }
+import ./cable { Cable, Place, RoadBox }
 import ./planner { Candidate }
 import ./readings { Continuity, Reading, clears }
 import ./search { Step }
+import ./span { Length, Span, Unit }
 import ./stretch { Stretch }
 
 pub data BoxResult is Json { box_id: Int, toward_cabinet: Continuity, toward_button: Continuity }
@@ -23,6 +24,13 @@ pub data Job is Json {
 }
 
 pub data Repair { gap: Stretch, bypass: Bypass }
+
+// A job with evenly spaced boxes, about which nothing else is known yet.
+pub fn Job.blank(title: Str, box_count: Size, length: Length, unit: Unit) -> Job {
+  span = Span { length }
+  boxes = List.filled_by(box_count, index => RoadBox { id: index + 1, span })
+  Job { title: title.trim(), cable: Cable { boxes, last_span: span, unit } }
+}
 
 pub fn Job.standing_point(self) -> Size { @cable.point_of(@standing) else 0 }
 

@@ -26,6 +26,13 @@ pub fn record_spare(tab: BrowserTab, outcome: Str) {
 
 pub fn verdict(tab: BrowserTab) -> Text { tab.texts(css(".verdict strong")).join("") }
 
+pub fn start_job(tab: BrowserTab, box_count: Int) {
+  tab.click("New job")
+  tab.type("Boxes between the cabinet and the button", "{box_count}")
+  tab.click("Start")
+  tab.click("Show me where to test")
+}
+
 pub fn skip(tab: BrowserTab, why: Str = "I can't get there") {
   tab.click("It's unreachable")
   tab.click(why)

@@ -1,0 +1,48 @@
+import test_tabs { css, open_tab }
+import ./steps { advice, chances, record, skip, start_job, verdict }
+
+with test_tabs
+
+test "a new job has only what was asked for, and Undo brings the old one back" {
+  tab = open_tab("/")
+  expect tab.count(css(".welcome")) == 1
+  record(tab, "continuous", "open")
+  tab.click("New job")
+  tab.type("Where is the dead button?", "Elm and 3rd")
+  tab.type("Boxes between the cabinet and the button", "3")
+  tab.type("A typical span's length", "120")
+  tab.type("Unit", "feet")
+  tab.click("Start")
+  expect tab.value("Location") == "Elm and 3rd" and tab.count(css(".welcome")) == 0
+  expect chances(tab) == "25% 25% 25% 25%"
+  expect tab.texts(css(".length")) == List.filled(4, "120 ft")
+  tab.click("Undo")
+  expect chances(tab) == "- - - - - - - - 6% 21% 63% 8% 1%"
+}
+
+test "a count that can't be used, or a cancel, leaves the job alone" {
+  tab = open_tab("/")
+  tab.click("New job")
+  tab.type("Boxes between the cabinet and the button", each("", "0", "51"))
+  tab.click("Start")
+  tab.click("Cancel")
+  expect advice(tab) == "Box 8 · New hydrant" and tab.is_disabled("Undo")
+}
+
+test "with no box to test, the page doesn't claim to have found a break" {
+  tab = open_tab("/")
+  start_job(tab, 1)
+  skip(tab)
+  expect advice(tab) == "Any break is between the cabinet and the button"
+  expect verdict(tab) == "No. No spare wire is listed."
+  tab.click("Describe the cable")
+  tab.click("Remove box 1")
+  expect chances(tab) == "100%"
+}
+
+test "the longest cable takes no more boxes" {
+  tab = open_tab("/")
+  start_job(tab, 50)
+  tab.click("Describe the cable")
+  expect tab.count(css(".pit")) == 50 and tab.is_disabled("Add a box")
+}
