@@ -1,5 +1,4 @@
 // The end of the search: where the break is.
-import ./cable { Cable }
 import ./job { Job }
 import ./stretch { Stretch }
 import ./words
@@ -16,19 +15,11 @@ pub view FaultCard(job: Job, fault: Stretch) {
           "Narrowed as far as it can be"
         }
       </p>
-      <h2 id="advice" tabindex="-1">
-        if job.results.is_empty() { "Any break" } else { "The break" }
-        " is {words.between(job.cable, fault)}"
-      </h2>
-      <p class="extent">{extent(job.cable, fault)}</p>
+      <h2 id="advice" tabindex="-1">{words.finding(job, fault)}</h2>
+      <p>{words.extent(job.cable, fault)}</p>
     </hgroup>
     <Cautions job={job} fault={fault}/>
   </section>
-}
-
-fn extent(cable: Cable, fault: Stretch) -> Text {
-  (from, to) = (words.title(cable, fault.from), words.title(cable, fault.to))
-  "{from} → {to}, {words.distance(cable, fault.from, fault.to)} of cable"
 }
 
 view Cautions(job: Job, fault: Stretch) {

@@ -1,7 +1,9 @@
 // The results so far, with what each one cleared.
 import icons { Icon }
+import widgets/toasts
 import ./job { Job }
 import ./other_test
+import ./report
 import ./session
 import ./words
 
@@ -35,7 +37,22 @@ pub view ResultsPanel(job: Job) {
     if job.cable.boxes.any(box => not box.is_unreachable) {
       <button on.click={other_test.ask(none)}>"Record a test at another box"</button>
     }
+    if not @taken.is_empty() {
+      <button class="ghost" on.click={copy_report()}>
+        <Icon name={icons.copy_icon}/>"Copy a report"
+      </button>
+    }
   </section>
+}
+
+action copy_report() {
+  skip if running
+
+  if await Clipboard.write(report.write(session.current)) {
+    toasts.show("The report is copied.", kind: :success)
+  } else {
+    toasts.show("This browser wouldn't copy the report.", kind: :error)
+  }
 }
 
 fn remove(index: Size) { session.change(it => _ = it.results.remove(index)) }

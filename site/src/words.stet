@@ -61,6 +61,16 @@ pub fn conflict(found: Conflict) -> Text {
   }
 }
 
+// Until there's a result, nothing shows that the cable is broken at all.
+pub fn finding(job: Job, fault: Stretch) -> Text {
+  "{if job.results.is_empty() { "Any" } else { "The" }} break is {between(job.cable, fault)}"
+}
+
+pub fn extent(cable: Cable, fault: Stretch) -> Text {
+  (from, to) = (title(cable, fault.from), title(cable, fault.to))
+  "{from} → {to}, {distance(cable, fault.from, fault.to)} of cable"
+}
+
 pub fn spare_test(cable: Cable, taken: SpareTest) -> Text {
   "{if taken.is_good { "Good" } else { "Failed" }} {between(cable, taken.over)}"
 }

@@ -1,0 +1,38 @@
+// The job in plain text, to paste into a work order or to hand to the next shift.
+import ./job { Job }
+import ./words
+
+pub fn write(job: Job) -> Text {
+  heading = if job.title.is_blank() { "Cable fault" } else { "Cable fault: {job.title}" }
+  ([heading] + findings(job) + evidence(job).map(line => "- {line}")).join("\n")
+}
+
+fn findings(job: Job) -> List<Text> {
+  match job.step() {
+    :test_next(candidates) => [
+      "Still suspect {words.between(job.cable, job.suspects())}.",
+      "Test next: {words.title(job.cable, candidates[0].box)}",
+    ]
+    :found(fault) => [
+      "{words.finding(job, fault)}.",
+      "{words.extent(job.cable, fault)}.",
+      "Bypass: {words.verdict(job, job.repair(fault))}",
+    ]
+    :unexplained(conflict) => ["One break can't explain these results.", words.conflict(conflict)]
+  }
+}
+
+fn evidence(job: Job) -> List<Text> {
+  var lines = job.readings().map(it => "{words.title(job.cable, it.box)}: {words.reading(it)}")
+  for it in job.spare_tests() {
+    lines.push("Spare {it.wire}: {words.spare_test(job.cable, it)}")
+  }
+
+  for index, box in job.cable.boxes {
+    if box.is_unreachable {
+      lines.push("{words.title(job.cable, index + 1)}: Unreachable")
+    }
+  }
+
+  lines
+}

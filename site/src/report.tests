@@ -1,0 +1,34 @@
+import test_tabs { open_tab }
+import ./steps { find_the_break, record, record_spare, skip }
+
+with test_tabs
+
+test "the report of a finished job has the fault, the bypass and every test" {
+  tab = open_tab("/")
+  find_the_break(tab)
+  record_spare(tab, "Good")
+  tab.click("Copy a report")
+  expect tab.copied() == """
+    Cable fault: Harbor Road (an example)
+    The break is between box 7 and box 8.
+    Box 7 · Bakery → Box 8 · New hydrant, 60 m of cable.
+    Bypass: Yes. Orange tested good between box 7 and box 8.
+    - Box 8 · New hydrant: Open to the cabinet, continuous to the button
+    - Box 7 · Bakery: Continuous to the cabinet, open to the button
+    - Spare Orange: Good between box 7 and box 8
+    """
+}
+
+test "the report of an unfinished job says where to go on" {
+  tab = open_tab("/")
+  record(tab, "continuous", "open")
+  skip(tab)
+  tab.click("Copy a report")
+  expect tab.copied() == """
+    Cable fault: Harbor Road (an example)
+    Still suspect between box 8 and the button.
+    Test next: Box 11 · Park gate
+    - Box 8 · New hydrant: Continuous to the cabinet, open to the button
+    - Box 10 · Creek culvert: Unreachable
+    """
+}
