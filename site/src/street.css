@@ -1,5 +1,6 @@
 /* Sizes inside the scene are in em, so the whole drawing scales with its font. */
 .street {
+  --spare: light-dark(#7c3aed, #b794ff);
   container-type: inline-size;
   margin: 0;
   overflow: hidden;
@@ -20,7 +21,7 @@
   --soil: light-dark(#eadcc4, #352c23);
   --soil-ink: light-dark(#66512f, #d2bd9a);
   padding-inline: 2em;
-  font-size: clamp(10px, 1.45cqi, 15px);
+  font-size: clamp(10px, 100cqi / (var(--spans) * 4 + 4), 15px);
   background: linear-gradient(
     var(--sky), var(--haze) var(--surface),
     var(--pavement) 0 calc(var(--surface) + 0.5em),
@@ -42,6 +43,7 @@
 .faulty .wire { mask: linear-gradient(115deg, #000 44%, transparent 0 56%, #000 0); }
 
 .length { top: 11em; color: var(--soil-ink); line-height: 1; scale: 0.82; white-space: nowrap; }
+.crowded .length { display: none; }
 .hazards { top: 12.2em; display: flex; justify-content: center; color: var(--soil-ink); }
 .hazards :global(svg) { flex: 0 1 auto; width: 1.15em; min-width: 0; height: 1.15em; }
 
@@ -124,25 +126,38 @@
 .unreachable .obstacle { bottom: 0.2em; color: var(--faulty); }
 .unreachable .pit { background: #59626c; color: #fff; text-decoration: line-through; }
 
-/* The way to the next box */
+/* Advice */
 
-.walk { position: absolute; top: 2.3em; border-top: 0.2em dotted var(--primary); }
-.target { transition: left 0.5s; }
+.walk { position: absolute; top: 2.3em; border-top: 0.2em dotted var(--primary-text); }
 
-.target::before {
+.jumper {
+  position: absolute;
+  top: calc(var(--surface) - 2.6em);
+  height: 2.6em;
+  border: 0.35em solid var(--spare);
+  border-bottom: 0;
+  border-radius: 2.6em 2.6em 0 0;
+}
+
+.post { transition: left 0.5s; }
+.target { --tone: var(--primary); }
+.break { --tone: #d22f21; }
+.doubt { --tone: #9a5b00; }
+
+.post::before {
   content: "";
   position: absolute;
   inset: 2.4em auto 0 -0.1em;
   width: 0.2em;
-  background: var(--primary);
+  background: var(--tone);
 }
 
 .flag {
   top: 1.4em;
   padding: 0.25em 0.75em;
   border-radius: 1em;
-  background: var(--primary);
-  color: var(--primary-foreground);
+  background: var(--tone);
+  color: #fff;
   font-weight: 700;
 }
 
@@ -160,6 +175,7 @@ figcaption {
 figcaption span { display: inline-flex; align-items: center; gap: 0.3em; }
 figcaption .cleared :global(svg) { color: var(--cleared); }
 .swatch { width: 0.8em; height: 0.8em; border-radius: 2px; background: var(--suspect); }
+.swatch.spare { height: 0.3em; background: var(--spare); }
 
 @media (max-width: 42rem) {
   .length { display: none; }
@@ -168,5 +184,5 @@ figcaption .cleared :global(svg) { color: var(--cleared); }
 }
 
 @media (prefers-reduced-motion: reduce) {
-  .technician, .target, .bar, .wire { transition: none; }
+  .technician, .post, .bar, .wire { transition: none; }
 }

@@ -1,7 +1,7 @@
 // The street in cross-section, with each span's chance of holding the break below it. The points
 // are evenly spaced, so that short spans stay readable.
 import icons { Icon }
-import ./cable { Cable, RoadBox }
+import ./cable { RoadBox }
 import ./figures
 import ./job { Job }
 import ./search { Step }
@@ -11,22 +11,38 @@ import ./words
 
 type SpanState = suspect | cleared | faulty
 
+// A cable with too many boxes to fit gives each span this many pixels, and scrolls sideways.
+const least_span_width = 23
+
 pub view Street(job: Job, step: Step) {
   live count = job.cable.span_count()
+  live point_to_show = match step {
+    :test_next(candidates) => candidates[0].box
+    :found(fault) => fault.from
+    :unexplained(_) => job.standing_point()
+  }
+
+  task keep_in_view {
+    restart on @point_to_show
+
+    Window.scroll("street", (@point_to_show - 6) * least_span_width, 0)
+  }
 
   <figure class="street">
-    <div class="scroller" tabindex="0" role="img" aria-label={description(job)}>
-      <div class="scene" style.min-width="{F64(@count) * 1.4 + 2.5}rem">
-        <div class="track">
+    <div id="street" class="scroller" tabindex="0" role="img" aria-label={description(job)}>
+      <div
+        class="scene"
+        style.--spans="{@count}"
+        style.min-width="{(@count + 2) * least_span_width}px"
+      >
+        <div class="track" class.crowded={@count > 24}>
           <Spans job={job} step={step}/>
           <div class="point" style.left="0%"><figures.Cabinet/><div class="riser"></div></div>
           for index, box in job.cable.boxes {
             <Pit box={box} number={index + 1} style.left="{across(index + 1, @count)}%"/>
           }
           <div class="point" style.left="100%"><figures.ButtonPole/><div class="riser"></div></div>
-          if step is :test_next(candidates) {
-            <Walk cable={job.cable} from={job.standing_point()} to={candidates[0].box}/>
-          }
+          <Advice job={job} step={step}/>
           <div class="point technician" style.left="{across(job.standing_point(), @count)}%">
             <figures.Technician/>
           </div>
@@ -104,21 +120,51 @@ view Pit(box: RoadBox, number: Size, ...div) {
   </div>
 }
 
-view Walk(cable: Cable, from: Size, to: Size) {
+// Marks what the page is saying: the walk to the next box, the fault and its bypass, or a conflict.
+view Advice(job: Job, step: Step) {
+  count = job.cable.span_count()
+
+  match step {
+    :test_next(candidates) => {
+      <Band class="walk" one={job.standing_point()} other={candidates[0].box} count={count}/>
+      <Flag class="target" label="Next" at={across(candidates[0].box, count)}/>
+    }
+    :found(fault) => {
+      repair = job.repair(fault)
+      if repair.bypass is :use_spare(_) {
+        <Band class="jumper" one={repair.gap.from} other={repair.gap.to} count={count}/>
+      }
+      if fault.span_count() == 1 and not job.results.is_empty() {
+        <Flag class="break" label="Break" at={across(fault.from + fault.to, count) / 2.0}/>
+      }
+    }
+    :unexplained(:open_both_ways(box) | :continuous_both_ways(box)) => {
+      <Flag class="doubt" label="?" at={across(box, count)}/>
+    }
+    :unexplained(:disagreement(before, beyond)) => {
+      <Flag class="doubt" label="←" at={across(before, count)}/>
+      <Flag class="doubt" label="→" at={across(beyond, count)}/>
+    }
+  }
+}
+
+view Band(one: Size, other: Size, count: Size, ...div) {
   <div
-    class="walk"
-    style.left="{across(min(from, to), cable.span_count())}%"
-    style.width="{across((to - from).abs(), cable.span_count())}%"
+    style.left="{across(min(one, other), count)}%"
+    style.width="{across((one - other).abs(), count)}%"
+    ...
   ></div>
-  <div class="point target" style.left="{across(to, cable.span_count())}%">
-    <div class="flag">"Next"</div>
-  </div>
+}
+
+view Flag(label: Str, at: F64, ...div) {
+  <div class="point post" style.left="{at}%" ...><div class="flag">{label}</div></div>
 }
 
 view Legend() {
   <figcaption>
     <span><i class="swatch"></i>"Chance of the break"</span>
     <span class="cleared"><Icon name={icons.check}/>"Cleared"</span>
+    <span><i class="swatch spare"></i>"Bypass"</span>
     for hazard in Hazard.all { <span><HazardIcon hazard={hazard}/>{hazard.label}</span> }
     <span><Icon name={icons.traffic_cone}/>"Lane closure"</span>
     <span><Icon name={icons.sprout}/>"Buried lid"</span>

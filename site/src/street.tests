@@ -1,0 +1,57 @@
+import test_tabs { BrowserTab, css, open_tab, wait }
+import ./steps { find_the_break, record, record_spare, start_job }
+
+with test_tabs
+
+test "the street shows each span's length and chance" {
+  tab = open_tab("/")
+  expect tab.texts(css(".length")).join(",")
+    == "10 m,45 m,60 m,55 m,50 m,15 m,25 m,60 m,45 m,50 m,40 m,55 m,10 m"
+
+  // The weights add up to 1,470. The span that was dug up has 60 + 300 of that.
+  expect tab.texts(css(".chance")).join(" ") == "1% 3% 14% 4% 3% 1% 2% 24% 3% 10% 30% 4% 1%"
+}
+
+fn left(tab: BrowserTab, selector: Str) -> F64 { tab.bounding_box(css(selector)).x }
+
+fn right(tab: BrowserTab, selector: Str) -> F64 {
+  left(tab, selector) + tab.bounding_box(css(selector)).width
+}
+
+fn is_at_box(tab: BrowserTab, x: F64, number: Int) -> Bool {
+  pit = tab.bounding_box(css(".pit", text: "{number}"))
+  (pit.x + pit.width / 2.0 - x).abs() < 1.0
+}
+
+test "the walk leads from her box to the next, and the bars are in proportion" {
+  tab = open_tab("/")
+  record(tab, "continuous", "open")
+
+  // After a reload, nothing is partway through a transition.
+  tab.reload()
+  expect is_at_box(tab, left(tab, ".walk"), 8) and is_at_box(tab, right(tab, ".walk"), 10)
+  expect is_at_box(tab, left(tab, ".target"), 10)
+  flooded = tab.bounding_box(css(".span:nth-child(10) .bar")).height
+  wet_splice = tab.bounding_box(css(".span:nth-child(11) .bar")).height
+  expect (flooded / wet_splice - 150.0 / 440.0).abs() < 0.01
+}
+
+test "the faulty span lies between its boxes, and a bypass is drawn once a spare has passed" {
+  tab = open_tab("/")
+  find_the_break(tab)
+  expect is_at_box(tab, left(tab, ".faulty"), 7) and is_at_box(tab, right(tab, ".faulty"), 8)
+  expect left(tab, ".faulty") < left(tab, ".break") < right(tab, ".faulty")
+  expect tab.count(css(".jumper")) == 0
+  record_spare(tab, "Good")
+  expect is_at_box(tab, left(tab, ".jumper"), 7) and is_at_box(tab, right(tab, ".jumper"), 8)
+}
+
+test "on a phone, a long street scrolls to the requested box" {
+  tab = open_tab("/")
+  tab.resize(390, 800)
+  start_job(tab, 40)
+  tab.type("You are at", "Button")
+  tab.reload()
+  wait(1s)
+  expect 0.0 < left(tab, ".target") < 390.0
+}
