@@ -3,6 +3,7 @@
 @palette { color: #1b5fc1 }
 
 :root {
+  scroll-padding-top: 6rem;
   --font-size: 16px;
   --radius: 10px;
   --asphalt: #20262d;

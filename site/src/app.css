@@ -1,6 +1,10 @@
 .page { min-height: 100dvh; background: light-dark(#f1f3f5, #101317); }
 
+/* It stays in sight so that Undo is always within reach. */
 .masthead {
+  position: sticky;
+  top: 0;
+  z-index: 10;
   padding-bottom: 7px;
   background:
     repeating-linear-gradient(90deg, var(--road-paint) 0 28px, transparent 0 48px) 0 calc(100% - 4px) / 100% 3px no-repeat,

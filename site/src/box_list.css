@@ -39,5 +39,6 @@
   .landmark { flex: 1 1 calc(100% - 6.5rem); width: 0; }
   .box-fields select { flex: 1 1 8rem; order: 1; width: 0; }
   .box-fields label { order: 1; }
+  .hazards button { padding-inline: 0.5rem; font-size: 0.8rem; }
   .hazards :global(svg) { display: none; }
 }

@@ -48,7 +48,7 @@ view Verdict(job: Job, repair: Repair) {
       match repair.bypass {
         :use_spare(
           _
-        ) => "Splice it in at {from} and at {to}. Then take off the straps, reconnect, and try the button."
+        ) => "Splice it in at {from} and at {to}. Leave the broken length disconnected, take off the straps, reconnect the cable, and try the button."
         :test_spare(_) => {
           "Strap it to ground at one end, and meter it from the other. "
           "It's good if it reads continuous, and then open once the strap is off."

@@ -7,7 +7,7 @@ import ./planner { Candidate }
 import ./words
 
 // The times are in seconds. `before` is the weight of the suspect spans on the cabinet's side.
-data Choice { point: Size, id: Int, place: Size, walk: Int, work: Int, before: Int, total: Int }
+data Choice { title: Text, id: Int, place: Size, walk: Int, work: Int, before: Int, total: Int }
 
 Choice is fields.Fields
 
@@ -16,7 +16,7 @@ fn choices(job: Job, candidates: [Candidate]) -> List<Choice> {
   List.filled_by(candidates.size, place => {
     point = candidates[place].box
     Choice {
-      point,
+      title: words.title(job.cable, point),
       id: job.cable.boxes[point - 1].id,
       place,
       walk: survey.walk_seconds(job.standing_point(), point),
@@ -29,11 +29,11 @@ fn choices(job: Job, candidates: [Candidate]) -> List<Choice> {
 
 pub view Comparison(job: Job, candidates: [Candidate]) {
   live columns = [
-    column("point", "Start at", cell_class: "wrap"),
-    column("before", "Break is before it"),
+    column("title", "Start at", sortable: false, cell_class: "wrap"),
+    column("before", "Break is before it", cell_class: "wide-only"),
     column("walk", "Walk"),
     column("work", "At the box"),
-    column("total", "To finish"),
+    column("total", "To finish", cell_class: "card-top"),
   ]
   live table =
     data_table.table(choices(job, candidates), it => "{it.id}", @columns, default_sort: "total")
@@ -48,10 +48,8 @@ pub view Comparison(job: Job, candidates: [Candidate]) {
     <data_table.Table table={@table} label="Boxes that could be tested next">
       view cell(choice, field) {
         match field {
-          "point" => {
-            <button class="link" on.click={other_test.ask(choice.id)}>
-              {words.title(job.cable, choice.point)}
-            </button>
+          "title" => {
+            <button class="link" on.click={other_test.ask(choice.id)}>{choice.title}</button>
             if choice.place == 0 { " " <span class="badge primary">"Best"</span> }
           }
           "before" => "{words.percent(choice.before, @whole)}"

@@ -17,7 +17,7 @@ pub view ConflictCard(conflict: Conflict) {
           <li>"If all that is sound, search each side of the box as a job of its own."</li>
         }
         :continuous_both_ways(_) => {
-          <li>"Check that you metered the dead wire, and not its neighbor."</li>
+          <li>"Check that you metered the button's wire, and not its neighbor."</li>
           <li>
             "A splice that you parted may have been the fault. Remake it, and try the button."
           </li>

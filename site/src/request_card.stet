@@ -17,7 +17,12 @@ pub view RequestCard(job: Job, best: Candidate) {
       <h2 id="advice" tabindex="-1">{words.title(job.cable, best.box)}</h2>
     </hgroup>
     <Costs job={job} best={best} box={box}/>
-    <p>"Part the dead wire's splice, meter each half to ground, and join it again."</p>
+    if job.results.is_empty() {
+      <p class="alert warning">
+        "First disconnect the cable, prove it dead, and strap the button's wire to ground at both ends."
+      </p>
+    }
+    <p>"At the box, part the wire's splice, meter each half to ground, and join it again."</p>
     <ReadingForm key={box.id} box_id={box.id} on.record={record(value)}>
       // In a menu, a double tap can't also strike out the next box that's requested.
       <menus.Menu class="ghost">
@@ -53,7 +58,7 @@ view Costs(job: Job, best: Candidate, box: RoadBox) {
 
   <dl class="costs">
     <div>
-      <dt>"Walk"</dt>
+      <dt>"Walk from {words.place(job.cable, @from)}"</dt>
       <dd>{words.minutes(@survey.walk_seconds(@from, best.box))}</dd>
       <dd>{words.way(job.cable, @from, best.box)}</dd>
     </div>

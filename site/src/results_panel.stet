@@ -12,7 +12,9 @@ pub view ResultsPanel(job: Job) {
 
   <section class="panel results" tabindex="-1">
     <h2>"Results"</h2>
-    if @taken.is_empty() { <Preparation/> }
+    if @taken.is_empty() {
+      <p class="muted">"None yet. Each one will be listed here, with the spans that it cleared."</p>
+    }
     <ol class="entries">
       for index, reading in @taken key (index, reading.box) {
         <Entry
@@ -66,12 +68,4 @@ view Entry(title: Str, name: Str, on.remove, children: view()) {
       <Icon name={icons.x}/>
     </button>
   </li>
-}
-
-view Preparation() {
-  <p class="muted">"None yet. Before the first test:"</p>
-  <ol>
-    <li>"Disconnect the cable, and prove it dead."</li>
-    <li>"Strap the dead wire to ground, at the cabinet and at the button."</li>
-  </ol>
 }

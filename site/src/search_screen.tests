@@ -9,6 +9,7 @@ test "a search goes from box to box, and ends at the faulty span" {
   expect advice(tab) == "Box 8 · New hydrant"
   expect tab.texts(css(".costs dt + dd")) == ["5 min", "6 min", "32 min"]
   expect tab.is_visible("320 m toward the button")
+  expect tab.has_text(css(".advice"), "First disconnect the cable")
 
   record(tab, "continuous", "open")
   expect advice(tab) == "Box 10 · Creek culvert"

@@ -119,6 +119,8 @@
   font-weight: 700;
 }
 
+.crowded .pit { width: 1.6em; }
+
 .obstacle { bottom: 0; display: flex; }
 .obstacle :global(svg) { width: 1.6em; height: 1.6em; }
 .in_lane .obstacle { color: #ee6a0c; }
@@ -132,11 +134,11 @@
 
 .jumper {
   position: absolute;
-  top: calc(var(--surface) - 2.6em);
-  height: 2.6em;
-  border: 0.35em solid var(--spare);
-  border-bottom: 0;
-  border-radius: 2.6em 2.6em 0 0;
+  top: calc(var(--surface) + 3.1em);
+  height: 2.65em;
+  border: 0.3em solid var(--spare);
+  border-top: 0;
+  border-radius: 0 0 1em 1em;
 }
 
 .post { transition: left 0.5s; }
