@@ -1,5 +1,5 @@
 import test_tabs { css, open_tab }
-import ./steps { advice, find_the_break }
+import ./steps { advice, chances, find_the_break }
 
 with test_tabs
 
@@ -35,4 +35,24 @@ test "a search goes on even if the browser can't save it" {
   tab.set_storage_full(true)
   find_the_break(tab)
   expect advice(tab) == "The break is between box 7 and box 8"
+}
+
+test "a saved job whose results name no box isn't trusted" {
+  tab = open_tab("/")
+  saved = `{"cable":{"boxes":[{"id":4}]},"results":[{"box_id":4,"toward_cabinet":"open","toward_button":"continuous"}]}`
+  tab.store(:local, "job", saved)
+  expect advice(tab) == "The break is between the cabinet and box 1"
+  tab.store(:local, "job", saved.replace(`"box_id":4`, `"box_id":5`))
+  tab.reload()
+  expect advice(tab) == "Box 8 · New hydrant"
+}
+
+test "a double click removes one result or one box, and not two" {
+  tab = open_tab("/")
+  find_the_break(tab)
+  tab.double_click("Remove result 1")
+  expect tab.texts(css(".results strong")) == ["Box 7 · Bakery"]
+  tab.click("Describe the cable")
+  tab.double_click("Remove box 2")
+  expect chances(tab) == "- - - - - - 34% 4% 14% 42% 5% 1%"
 }

@@ -70,6 +70,8 @@ pub fn Cable.point_of(self, place: Place) -> Size? {
   }
 }
 
+pub fn Cable.has(self, place: Place) -> Bool { @point_of(place) is not none }
+
 pub fn Cable.distance(self, from: Size, to: Size) -> Int {
   @spans()[min(from, to)..max(from, to)].sum(span => Int(span.length))
 }

@@ -22,6 +22,8 @@ pub data Job is Json {
   results: List<BoxResult> = [],
   spare_results: List<SpareResult> = [],
 }
+  where results.all(taken => cable.has(:box(taken.box_id)))
+    and spare_results.all(taken => cable.has(taken.from) and cable.has(taken.to))
 
 pub data Repair { gap: Stretch, bypass: Bypass }
 
@@ -102,7 +104,7 @@ pub fn Job.repair(self, fault: Stretch) -> Repair {
 // She has just made the test, so that's where she now stands.
 pub fn Job.record(edit self, measured: BoxResult) {
   // Another tab may have removed the box while its form was open.
-  if @cable.point_of(:box(measured.box_id)) is none { return }
+  if not @cable.has(:box(measured.box_id)) { return }
   @results.push(measured)
   @standing = :box(measured.box_id)
 }
@@ -116,9 +118,9 @@ pub fn Job.remove_box(edit self, box_id: Int) {
   place = Place.box(box_id)
   point = @cable.point_of(place) else return
   if @standing == place { @standing = @cable.place_at(point - 1) }
-  @cable.boxes.retain(box => box.id != box_id)
   @results.retain(it => it.box_id != box_id)
   @spare_results.retain(it => it.from != place and it.to != place)
+  @cable.boxes.retain(box => box.id != box_id)
 }
 
 // A wire keeps its first spelling, so typing "blue" doesn't make a fresh wire of a failed "Blue".

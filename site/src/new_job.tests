@@ -46,3 +46,17 @@ test "the longest cable takes no more boxes" {
   tab.click("Describe the cable")
   expect tab.count(css(".pit")) == 50 and tab.is_disabled("Add a box")
 }
+
+test "the largest figures that the fields take can still be planned for" {
+  tab = open_tab("/")
+  tab.click("Describe the cable")
+  tab.type("Walking pace", "Slow, 40 m a minute")
+  tab.type("Minutes to test at a box", "999")
+  tab.click("New job")
+  tab.type("Boxes between the cabinet and the button", "50")
+  tab.type("A typical span's length", "99999")
+  tab.click("Start")
+  expect tab.value("Minutes to test at a box") == "999"
+  tab.click("Find the break")
+  expect advice(tab).starts_with("Box ")
+}

@@ -24,7 +24,6 @@ pub view RequestCard(job: Job, best: Candidate) {
     }
     <p>"At the box, part the wire's splice, meter each half to ground, and join it again."</p>
     <ReadingForm key={box.id} box_id={box.id} on.record={record(value)}>
-      // In a menu, a double tap can't also strike out the next box that's requested.
       <menus.Menu class="ghost">
         view label() { <Icon name={icons.ban}/>"It's unreachable" }
         <menus.MenuItem on.click={skip(box.id, is_there: false)}>
