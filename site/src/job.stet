@@ -5,8 +5,8 @@ import unicode
 import ./bypass { Bypass, SpareTest }
 import ./cable { Cable, Place, RoadBox }
 import ./planner { Candidate }
-import ./readings { Continuity, Reading, clears }
-import ./search { Step }
+import ./readings { Continuity, Reading, clears, explains }
+import ./search { Step, are_ranked, is_final_answer }
 import ./span { Length, Span, Unit }
 import ./stretch { Stretch }
 
@@ -38,11 +38,22 @@ pub fn Job.standing_point(self) -> Size { @cable.point_of(@standing) else 0 }
 
 // This is none if the result's box isn't on the cable.
 pub fn BoxResult.placed_on(self, cable: Cable) -> Reading? {
+  claim (result is none) == (every it in cable.boxes { it.id != @box_id })
+  claim if result is some(it) {
+    cable.boxes[it.box - 1].id == @box_id
+      and (it.toward_cabinet, it.toward_button) == (@toward_cabinet, @toward_button)
+  }
+
   box = try cable.point_of(:box(@box_id))
   Reading { box, toward_cabinet: @toward_cabinet, toward_button: @toward_button }
 }
 
 pub fn SpareResult.placed_on(self, cable: Cable) -> SpareTest? {
+  claim if result is some(it) {
+    ends = (cable.place_at(it.over.from), cable.place_at(it.over.to))
+    it.wire == @wire and it.is_good == @is_good and (ends == (@from, @to) or ends == (@to, @from))
+  }
+
   (one, other) = (try cable.point_of(@from), try cable.point_of(@to))
   over = Stretch { from: min(one, other), to: max(one, other) }
   SpareTest { wire: @wire, over, is_good: @is_good }
@@ -68,6 +79,16 @@ pub fn Job.step(self) -> Step {
       1 <= it.box <= @cable.boxes.size and not @cable.boxes[it.box - 1].is_unreachable
     }
   }
+
+  claim match result {
+    :test_next(candidates) =>
+      are_ranked(@cable.survey(), @suspects(), @standing_point(), candidates)
+    :found(fault) => is_final_answer(@cable.survey(), @readings(), fault)
+    :unexplained(_) => true
+  }
+
+  claim (result is :unexplained(_))
+    == not (any span in 0..@cable.span_count() { explains(span, @readings()) })
 
   search.next_step(@cable.survey(), @readings(), @standing_point())
 }

@@ -49,6 +49,7 @@ pub fn suspects(span_count: Size, readings: [Reading]) -> Stretch {
 pub fn find_conflict(span_count: Size, readings: [Reading]) -> Conflict? {
   proved require span_count > 0 and every reading in readings { 0 < reading.box < span_count }
   claim (result is none) == (any span in 0..span_count { explains(span, readings) })
+  claim if result is some(conflict) { was_measured(conflict, readings) }
 
   for reading in readings {
     match (reading.toward_cabinet, reading.toward_button) {
@@ -61,6 +62,18 @@ pub fn find_conflict(span_count: Size, readings: [Reading]) -> Conflict? {
   left = suspects(span_count, readings)
   if left.from >= left.to { return :disagreement(before: left.to, beyond: left.from) }
   none
+}
+
+spec fn was_measured(conflict: Conflict, readings: [Reading]) -> Bool {
+  match conflict {
+    :open_both_ways(box) =>
+      readings.has(Reading { box, toward_cabinet: :open, toward_button: :open })
+    :continuous_both_ways(box) =>
+      readings.has(Reading { box, toward_cabinet: :continuous, toward_button: :continuous })
+    :disagreement(before, beyond) => (any it in readings {
+      it.box == before and it.toward_cabinet == :open
+    }) and (any it in readings { it.box == beyond and it.toward_button == :open })
+  }
 }
 
 // The harm would be to rule out the span that really is broken.

@@ -33,7 +33,12 @@ pub fn next_step(survey: Survey, readings: [Reading], standing: Size) -> Step {
 }
 
 // Each candidate can be reached and would clear something, and no box is better than the first.
-spec fn are_ranked(survey: Survey, left: Stretch, standing: Size, candidates: [Candidate]) -> Bool {
+pub spec fn are_ranked(
+  survey: Survey,
+  left: Stretch,
+  standing: Size,
+  candidates: [Candidate],
+) -> Bool {
   require left.to <= survey.weights.size and standing <= survey.weights.size
 
   candidates.size > 0
@@ -47,7 +52,7 @@ spec fn are_ranked(survey: Survey, left: Stretch, standing: Size, candidates: [C
 }
 
 // The fault has just the spans that fit the readings, and no box that can be reached divides it.
-spec fn is_final_answer(survey: Survey, readings: [Reading], fault: Stretch) -> Bool {
+pub spec fn is_final_answer(survey: Survey, readings: [Reading], fault: Stretch) -> Bool {
   fault.from < fault.to <= survey.weights.size
     and (every span in 0..survey.weights.size { fault.has_span(span) == explains(span, readings) })
     and every box in fault.from + 1..fault.to { not survey.can_test(box) }
