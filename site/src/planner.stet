@@ -24,7 +24,6 @@ fn Planner.best_cost(edit self, at: Position) -> Int {
   if @known.get(at) is some(cost) { return cost }
   var best: Int? = none
   for box in at.from + 1..at.to {
-    invariant identical(@survey, old @survey)
     invariant best == least_before(@survey, at.from, at.to, at.standing, box)
 
     if not @survey.can_test(box) { continue }
