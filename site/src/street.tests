@@ -1,5 +1,5 @@
 import test_tabs { BrowserTab, css, open_tab, wait }
-import ./steps { find_the_break, record, record_spare, start_job }
+import ./steps { find_the_break, record, record_at, record_spare, start_job }
 
 with test_tabs
 
@@ -54,4 +54,29 @@ test "on a phone, a long street scrolls to the requested box" {
   tab.reload()
   wait(1s)
   expect 0.0 < left(tab, ".target") < 390.0
+}
+
+test "a bypass is drawn and described over the gap, where that's wider than the fault" {
+  tab = open_tab("/")
+  find_the_break(tab)
+  tab.click("Describe the cable")
+  for number in [7, 8] { tab.click("Unreachable: box {number}") }
+  tab.click("Show me where to test")
+  record_spare(tab, "Good")
+  expect is_at_box(tab, left(tab, ".jumper"), 6) and is_at_box(tab, right(tab, ".jumper"), 9)
+  expect tab.has_text(css(".verdict"), "Splice it in at box 6 and at box 9.")
+}
+
+test "results that disagree are flagged at their own boxes" {
+  tab = open_tab("/")
+  record(tab, "continuous", "open")
+  record_at(tab, "Box 5 · Mill St corner", "open", "continuous")
+  expect is_at_box(tab, tab.bounding_box(css(".doubt", text: "←")).x, 5)
+  expect is_at_box(tab, tab.bounding_box(css(".doubt", text: "→")).x, 8)
+}
+
+test "just the boxes that are slow to open have a sign above them" {
+  tab = open_tab("/")
+  expect tab.texts(css(".point:has(.obstacle svg) .pit")) == ["4", "6", "9"]
+  expect tab.texts(css(".in_lane .pit")) == ["6", "9"]
 }
