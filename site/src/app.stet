@@ -1,6 +1,7 @@
 import icons { Icon }
 import widgets/tabs
 import widgets/toasts
+import widgets/tooltips
 import ./cable_screen { CableScreen }
 import ./example
 import ./new_job { NewJobDialog }
@@ -33,6 +34,7 @@ view Page() {
       <NewJobDialog on.start={describe_new_job()} on.close={@is_starting_job = false}/>
     }
     <toasts.ToastList/>
+    <tooltips.Tooltips/>
   </div>
 }
 
@@ -77,7 +79,7 @@ view Masthead() {
       <button
         class="ghost icon"
         aria-label="Undo"
-        title="Undo"
+        data-tip="Undo"
         disabled={not session.can_undo}
         on.click={session.undo_change()}
       >
@@ -86,7 +88,7 @@ view Masthead() {
       <button
         class="ghost icon"
         aria-label="Redo"
-        title="Redo"
+        data-tip="Redo"
         disabled={not session.can_redo}
         on.click={session.redo_change()}
       >

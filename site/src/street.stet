@@ -1,6 +1,7 @@
 // The street in cross-section, with each span's chance of holding the break below it. The points
 // are evenly spaced, so that short spans stay readable.
 import icons { Icon }
+import markup
 import ./cable { RoadBox }
 import ./figures
 import ./job { Job }
@@ -39,7 +40,12 @@ pub view Street(job: Job, step: Step) {
           <Spans job={job} step={step}/>
           <div class="point" style.left="0%"><figures.Cabinet/><div class="riser"></div></div>
           for index, box in job.cable.boxes {
-            <Pit box={box} number={index + 1} style.left="{across(index + 1, @count)}%"/>
+            <Pit
+              box={box}
+              number={index + 1}
+              title={words.title(job.cable, index + 1)}
+              style.left="{across(index + 1, @count)}%"
+            />
           }
           <div class="point" style.left="100%"><figures.ButtonPole/><div class="riser"></div></div>
           <Advice job={job} step={step}/>
@@ -105,7 +111,7 @@ view Chance(weight: Size, among: [Size]) {
   </div>
 }
 
-view Pit(box: RoadBox, number: Size, ...div) {
+view Pit(box: RoadBox, number: Size, title: Str, ...div) {
   <div class="point {box.access.name}" class.unreachable={box.is_unreachable} ...>
     <div class="obstacle">
       if box.is_unreachable {
@@ -116,7 +122,7 @@ view Pit(box: RoadBox, number: Size, ...div) {
         <Icon name={icons.sprout}/>
       }
     </div>
-    <div class="pit" title={box.landmark}>"{number}"</div>
+    <div class="pit" data-tip={markup.attribute_text(title)}>"{number}"</div>
   </div>
 }
 

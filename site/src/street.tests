@@ -80,3 +80,10 @@ test "just the boxes that are slow to open have a sign above them" {
   expect tab.texts(css(".point:has(.obstacle svg) .pit")) == ["4", "6", "9"]
   expect tab.texts(css(".in_lane .pit")) == ["6", "9"]
 }
+
+test "pointing at a box gives its landmark" {
+  tab = open_tab("/")
+  tab.hover(css(".pit", text: "3"))
+  wait(1s)
+  expect tab.texts(css("[role=tooltip]")) == ["Box 3 · Bus shelter"]
+}
