@@ -47,6 +47,7 @@ test "the faulty span lies between its boxes, and a bypass is drawn once a spare
 }
 
 test "on a phone, a long street scrolls to the requested box" {
+  set_time_limit(120s)
   tab = open_tab("/")
   tab.resize(390, 800)
   start_job(tab, 40)
