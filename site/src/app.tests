@@ -47,6 +47,16 @@ test "a saved job whose results name no box isn't trusted" {
   expect advice(tab) == "Box 8 · New hydrant"
 }
 
+test "a saved job in which two boxes share an id isn't trusted" {
+  tab = open_tab("/")
+  saved = `{"cable":{"boxes":[{"id":4,"is_unreachable":true},{"id":5}]}}`
+  tab.store(:local, "job", saved)
+  expect advice(tab) == "Box 2"
+  tab.store(:local, "job", saved.replace(`"id":5`, `"id":4`))
+  tab.reload()
+  expect advice(tab) == "Box 8 · New hydrant"
+}
+
 test "a double click removes one result or one box, and not two" {
   tab = open_tab("/")
   find_the_break(tab)

@@ -24,7 +24,7 @@ pub view BoxList(cable: Cable) {
         name={box => if box.landmark.is_blank() { "Unnamed box" } else { box.landmark }}
         label="Boxes, from the cabinet to the button"
         by_handle_only={true}
-        on.move={session.change(it => value.apply(edit it.cable.boxes, box => box.id))}
+        on.move={session.change(it => it.cable.move_box(value))}
       >
         view row(box) { <BoxRow cable={cable} box={box}/> }
       </Sortable>

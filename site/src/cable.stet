@@ -1,5 +1,6 @@
 // The cable as the technician describes it, and its translation into the planner's numbers.
 import json { Json }
+import extra/sortable/moves { Move }
 import ./span { Span, Unit }
 import ./survey { Point, Survey }
 
@@ -39,12 +40,38 @@ pub data RoadBox is Json {
 // Unlike a point's number, a place means the same after boxes are added, moved or removed.
 pub type Place = cabinet | box(id: Int) | button
 
-pub data Cable is Json {
-  boxes: List<RoadBox> = [],
-  last_span: Span = Span {},
-  unit: Unit = :meters,
-  timings: Timings = Timings {},
+pub type Cable {
+  pub readonly boxes: List<RoadBox> = [],
+  pub last_span: Span = Span {},
+  pub unit: Unit = :meters,
+  pub timings: Timings = Timings {},
 } where boxes.size <= max_boxes
+  // Otherwise a result that was recorded at one box could be counted at another.
+  // allow(slow-guard): a cable has at most `max_boxes` boxes.
+  claim have_own_ids(@boxes)
+
+pub Cable is Json
+
+spec fn have_own_ids(boxes: [RoadBox]) -> Bool {
+  every later in 0..boxes.size {
+    every earlier in 0..later { boxes[earlier].id != boxes[later].id }
+  }
+}
+
+pub fn Cable.new(boxes: List<RoadBox>, last_span: Span, unit: Unit) -> Cable {
+  proved require have_own_ids(boxes)
+
+  Cable { boxes, last_span, unit }
+}
+
+// Whether this point is that place. The claims go by this, and not by the code's own searches.
+pub spec fn Cable.is_at(self, point: Int, place: Place) -> Bool {
+  match place {
+    :cabinet => point == 0
+    :box(id) => 1 <= point <= @boxes.size and @boxes[point - 1].id == id
+    :button => point == @boxes.size + 1
+  }
+}
 
 pub fn Cable.span_count(self) -> Size { @boxes.size + 1 }
 
@@ -53,15 +80,22 @@ pub fn Cable.spans(self) -> List<Span> { @boxes.map(box => box.span) + [@last_sp
 // This is none at the cabinet and at the button.
 pub fn Cable.box_at(self, point: Size) -> read RoadBox? { @boxes.get(point - 1) }
 
-pub fn Cable.is_unreachable(self, point: Size) -> Bool { @box_at(point)?.is_unreachable else false }
+pub fn Cable.is_unreachable(self, point: Size) -> Bool {
+  claim result == (1 <= point <= @boxes.size and @boxes[point - 1].is_unreachable)
+
+  @box_at(point)?.is_unreachable else false
+}
 
 pub fn Cable.place_at(self, point: Size) -> Place {
+  claim if point <= @span_count() { @is_at(point, result) }
+
   if @box_at(point) is some(box) { return :box(box.id) }
   if point == 0 { :cabinet } else { :button }
 }
 
 pub fn Cable.point_of(self, place: Place) -> Size? {
   claim if result is some(point) { point <= @span_count() and @place_at(point) == place }
+  claim every point in 0..=@span_count() { (result == some(point)) == @is_at(point, place) }
 
   match place {
     :cabinet => 0
@@ -70,7 +104,11 @@ pub fn Cable.point_of(self, place: Place) -> Size? {
   }
 }
 
-pub fn Cable.has(self, place: Place) -> Bool { @point_of(place) is not none }
+pub fn Cable.has(self, place: Place) -> Bool {
+  claim result == (any point in 0..=@span_count() { @is_at(point, place) })
+
+  @point_of(place) is not none
+}
 
 pub fn Cable.distance(self, from: Size, to: Size) -> Int {
   @spans()[min(from, to)..max(from, to)].sum(span => Int(span.length))
@@ -83,9 +121,17 @@ pub fn Cable.add_box(edit self, landmark: Str) {
   @boxes.push(RoadBox { id, landmark: landmark.trim() })
 }
 
+// The box keeps its id whatever the change is, since that's what ties its results to it.
 pub fn Cable.change_box(edit self, id: Int, make_change: pure fn(edit RoadBox)) {
-  if edit @boxes.first_where(box => box.id == id) is some(box) { make_change(edit box) }
+  if edit @boxes.first_where(box => box.id == id) is some(box) {
+    make_change(edit box)
+    box.id = id
+  }
 }
+
+pub fn Cable.move_box(edit self, move: Move<Int>) { move.apply(edit @boxes, box => box.id) }
+
+pub fn Cable.remove_box(edit self, id: Int) { @boxes.retain(box => box.id != id) }
 
 // The time that it takes to get at a box's wires, before any testing.
 pub fn Timings.minutes_to_open(self, access: Access) -> Minutes {

@@ -16,7 +16,7 @@ pub data SpareResult is Json { wire: Text, from: Place, to: Place, is_good: Bool
 
 pub data Job is Json {
   title: Text = "",
-  cable: Cable = Cable {},
+  cable: Cable = Cable([], Span {}, :meters),
   spares: List<Text> = [],
   standing: Place = :cabinet,
   results: List<BoxResult> = [],
@@ -31,7 +31,7 @@ pub data Repair { gap: Stretch, bypass: Bypass }
 pub fn Job.blank(title: Str, box_count: Size, length: Length, unit: Unit) -> Job {
   span = Span { length }
   boxes = List.filled_by(box_count, index => RoadBox { id: index + 1, span })
-  Job { title: title.trim(), cable: Cable { boxes, last_span: span, unit } }
+  Job { title: title.trim(), cable: Cable(boxes, span, unit) }
 }
 
 pub fn Job.standing_point(self) -> Size { @cable.point_of(@standing) else 0 }
@@ -141,7 +141,7 @@ pub fn Job.remove_box(edit self, box_id: Int) {
   if @standing == place { @standing = @cable.place_at(point - 1) }
   @results.retain(it => it.box_id != box_id)
   @spare_results.retain(it => it.from != place and it.to != place)
-  @cable.boxes.retain(box => box.id != box_id)
+  @cable.remove_box(box_id)
 }
 
 // A wire keeps its first spelling, so typing "blue" doesn't make a fresh wire of a failed "Blue".

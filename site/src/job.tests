@@ -17,7 +17,7 @@ test "results move her to their box, and end at the span between them" {
 
 test "results stay with their boxes when the numbering changes" {
   var job = broken_between_7_and_8()
-  _ = job.cable.boxes.remove(0)
+  job.remove_box(1)
   expect job.standing_point() == 6
   expect job.step() == :found(Stretch { from: 6, to: 7 })
 }
