@@ -34,7 +34,12 @@ pub fn Job.blank(title: Str, box_count: Size, length: Length, unit: Unit) -> Job
   Job { title: title.trim(), cable: Cable(boxes, span, unit) }
 }
 
-pub fn Job.standing_point(self) -> Size { @cable.point_of(@standing) else 0 }
+// A saved job may have her at a box that has gone. That's no reason to refuse its results.
+pub fn Job.standing_point(self) -> Size {
+  claim @cable.is_at(result, if @cable.has(@standing) { @standing } else { :cabinet })
+
+  @cable.point_of(@standing) else 0
+}
 
 // This is none if the result's box isn't on the cable.
 pub fn BoxResult.placed_on(self, cable: Cable) -> Reading? {
@@ -49,6 +54,7 @@ pub fn BoxResult.placed_on(self, cable: Cable) -> Reading? {
 }
 
 pub fn SpareResult.placed_on(self, cable: Cable) -> SpareTest? {
+  claim (result is not none) == (cable.has(@from) and cable.has(@to))
   claim if result is some(it) {
     ends = (cable.place_at(it.over.from), cable.place_at(it.over.to))
     it.wire == @wire and it.is_good == @is_good and (ends == (@from, @to) or ends == (@to, @from))
@@ -59,10 +65,35 @@ pub fn SpareResult.placed_on(self, cable: Cable) -> SpareTest? {
   SpareTest { wire: @wire, over, is_good: @is_good }
 }
 
-pub fn Job.readings(self) -> List<Reading> { @results.filter_map(it => it.placed_on(@cable)) }
+pub fn Job.readings(self) -> List<Reading> {
+  // Every recorded result counts, at its own box and as it was read, and nothing else does.
+  claim result.size == @results.size
+  claim every index, taken in @results {
+    it = result[index]
+    @cable.is_at(it.box, :box(taken.box_id))
+      and it.toward_cabinet == taken.toward_cabinet
+      and it.toward_button == taken.toward_button
+  }
+
+  @results.filter_map(it => it.placed_on(@cable))
+}
 
 pub fn Job.spare_tests(self) -> List<SpareTest> {
+  // Every recorded test counts, even if its ends can't be reached now or its wire isn't listed.
+  claim result.size == @spare_results.size
+  claim every index, taken in @spare_results {
+    it = result[index]
+    it.wire == taken.wire and it.is_good == taken.is_good and taken.ran_over(@cable, it.over)
+  }
+
   @spare_results.filter_map(it => it.placed_on(@cable))
+}
+
+// Whether the test's two places are the ends of this stretch, whichever way round it was made.
+spec fn SpareResult.ran_over(self, cable: Cable, over: Stretch) -> Bool {
+  is_outward = cable.is_at(over.from, @from) and cable.is_at(over.to, @to)
+  is_inward = cable.is_at(over.from, @to) and cable.is_at(over.to, @from)
+  over.from <= over.to and (is_outward or is_inward)
 }
 
 pub fn Job.suspects(self) -> Stretch {

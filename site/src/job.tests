@@ -22,6 +22,26 @@ test "results stay with their boxes when the numbering changes" {
   expect job.step() == :found(Stretch { from: 6, to: 7 })
 }
 
+test "a result counts however many came before it, and the first still does" {
+  var job = Job.blank("", 50, 30, :meters)
+  for box_id in 1..=50 {
+    job.record(BoxResult { box_id, toward_cabinet: :continuous, toward_button: :open })
+    expect job.suspects() == Stretch { from: box_id, to: 51 }
+  }
+
+  expect job.readings().map(it => it.box) == List.filled_by(50, index => index + 1)
+  expect job.step() == :found(Stretch { from: 50, to: 51 })
+}
+
+test "a spare's failure still counts once a box at its end is unreachable" {
+  var job = broken_between_7_and_8()
+  job.set_spares(["Blue"])
+  job.spare_results.push(SpareResult { wire: "Blue", from: :cabinet, to: :button, is_good: true })
+  job.spare_results.push(SpareResult { wire: "Blue", from: :box(7), to: :box(8), is_good: false })
+  job.set_unreachable(each(7, 8), true)
+  expect job.repair(fault).bypass == :impossible
+}
+
 test "a spare can be tested from either end" {
   var job = broken_between_7_and_8()
   job.spare_results.push(SpareResult { wire: "Blue", from: :box(8), to: :box(7), is_good: true })
