@@ -5,7 +5,7 @@ import unicode
 import ./bypass { Bypass, SpareTest }
 import ./cable { Cable, Place, RoadBox }
 import ./planner { Candidate }
-import ./readings { Continuity, Reading, clears, explains }
+import ./readings { Continuity, Reading, clears, explains, was_measured }
 import ./search { Step, are_ranked, is_final_answer }
 import ./span { Length, Span, Unit }
 import ./stretch { Stretch }
@@ -115,13 +115,38 @@ pub fn Job.step(self) -> Step {
     :test_next(candidates) =>
       are_ranked(@cable.survey(), @suspects(), @standing_point(), candidates)
     :found(fault) => is_final_answer(@cable.survey(), @readings(), fault)
-    :unexplained(_) => true
+    :unexplained(conflict) => was_measured(conflict, @readings())
   }
 
   claim (result is :unexplained(_))
     == not (any span in 0..@cable.span_count() { explains(span, @readings()) })
 
+  // One harm would be to send her back to a box that she has already tested.
+  claim if result is :test_next(candidates) {
+    every taken in @results { not @cable.is_at(candidates[0].box, :box(taken.box_id)) }
+  }
+
+  // Another would be to doubt true results, or to have her dig in the wrong place.
+  claim every broken in 0..@cable.span_count() {
+    if every taken in @results { taken.is_true_of(@cable, broken) } {
+      match result {
+        :test_next(_) => @suspects().has_span(broken)
+        :found(fault) => fault.from <= broken < fault.to
+        :unexplained(_) => false
+      }
+    }
+  }
+
   search.next_step(@cable.survey(), @readings(), @standing_point())
+}
+
+// Whether a meter at this box would show this, if just that span were broken.
+spec fn BoxResult.is_true_of(self, cable: Cable, broken: Int) -> Bool {
+  every index, box in cable.boxes {
+    if box.id == @box_id {
+      (@toward_cabinet == :open) == (broken <= index) and @toward_button != @toward_cabinet
+    }
+  }
 }
 
 // How long the rest of the search takes on average, if this candidate is tested next.

@@ -33,6 +33,13 @@ test "a result counts however many came before it, and the first still does" {
   expect job.step() == :found(Stretch { from: 50, to: 51 })
 }
 
+test "a conflict names the two results that disagree, by their boxes' numbers today" {
+  var job = broken_between_7_and_8()
+  job.record(BoxResult { box_id: 4, toward_cabinet: :open, toward_button: :continuous })
+  job.remove_box(1)
+  expect job.step() == :unexplained(:disagreement(before: 3, beyond: 6))
+}
+
 test "a spare's failure still counts once a box at its end is unreachable" {
   var job = broken_between_7_and_8()
   job.set_spares(["Blue"])

@@ -64,15 +64,16 @@ pub fn find_conflict(span_count: Size, readings: [Reading]) -> Conflict? {
   none
 }
 
-spec fn was_measured(conflict: Conflict, readings: [Reading]) -> Bool {
+// Whether the conflict names readings that were taken, and that rule out one break by themselves.
+pub spec fn was_measured(conflict: Conflict, readings: [Reading]) -> Bool {
   match conflict {
     :open_both_ways(box) =>
       readings.has(Reading { box, toward_cabinet: :open, toward_button: :open })
     :continuous_both_ways(box) =>
       readings.has(Reading { box, toward_cabinet: :continuous, toward_button: :continuous })
-    :disagreement(before, beyond) => (any it in readings {
-      it.box == before and it.toward_cabinet == :open
-    }) and (any it in readings { it.box == beyond and it.toward_button == :open })
+    :disagreement(before, beyond) => before <= beyond
+      and readings.has(Reading { box: before, toward_cabinet: :open, toward_button: :continuous })
+      and readings.has(Reading { box: beyond, toward_cabinet: :continuous, toward_button: :open })
   }
 }
 

@@ -1,7 +1,7 @@
 // Decides what the page asks for next, from the readings so far.
 import ./least_cost { least_through }
 import ./planner { Candidate }
-import ./readings { Conflict, Reading, explains, find_conflict, suspects }
+import ./readings { Conflict, Reading, explains, find_conflict, suspects, was_measured }
 import ./stretch { Stretch }
 import ./survey { Survey }
 
@@ -22,6 +22,7 @@ pub fn next_step(survey: Survey, readings: [Reading], standing: Size) -> Step {
   }
 
   claim if result is :found(fault) { is_final_answer(survey, readings, fault) }
+  claim if result is :unexplained(conflict) { was_measured(conflict, readings) }
 
   if find_conflict(survey.span_count(), readings) is some(conflict) {
     return :unexplained(conflict)
