@@ -31,6 +31,9 @@ pub fn gap_around(survey: Survey, fault: Stretch) -> Stretch {
 // It takes one good test over the whole gap. Two that meet don't add up, since neither of them
 // passed through the splice between. A good test isn't trusted if the wire also failed inside it.
 pub fn condition(wire: Str, gap: Stretch, tests: [SpareTest]) -> Condition {
+  claim (result == :failed) == failed_inside(wire, gap, tests)
+  claim (result == :good) == is_trusted(wire, gap, tests)
+
   if has_failed_within(wire, gap, tests) { return :failed }
   is_proven = tests.any(
     it => it.wire == wire
@@ -59,6 +62,9 @@ pub fn choose(spares: [Text], gap: Stretch, tests: [SpareTest]) -> Bypass {
     }
   }
 
+  claim (result is :use_spare(_)) == (any wire in spares { is_trusted(wire, gap, tests) })
+  claim if result is :use_spare(wire) { is_trusted(wire, gap, tests) }
+  claim if result is :test_spare(wire) { spares.has(wire) and not failed_inside(wire, gap, tests) }
   claim (result is :impossible) == (every wire in spares { failed_inside(wire, gap, tests) })
 
   for wire in spares {
@@ -78,8 +84,19 @@ spec fn passed_over(wire: Str, gap: Stretch, tests: [SpareTest]) -> Bool {
   }
 }
 
-spec fn failed_inside(wire: Str, gap: Stretch, tests: [SpareTest]) -> Bool {
+pub spec fn failed_inside(wire: Str, gap: Stretch, tests: [SpareTest]) -> Bool {
   any it in tests {
     it.wire == wire and not it.is_good and gap.from <= it.over.from and it.over.to <= gap.to
+  }
+}
+
+// Whether the wire passed a test over the whole gap, and has no failure inside that test's ends.
+pub spec fn is_trusted(wire: Str, gap: Stretch, tests: [SpareTest]) -> Bool {
+  any it in tests {
+    it.wire == wire
+      and it.is_good
+      and it.over.from <= gap.from
+      and gap.to <= it.over.to
+      and not failed_inside(wire, it.over, tests)
   }
 }

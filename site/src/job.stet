@@ -2,7 +2,7 @@
 // measured. Everything that the page advises is worked out from this.
 import json { Json }
 import unicode
-import ./bypass { Bypass, SpareTest }
+import ./bypass { Bypass, SpareTest, failed_inside, is_trusted }
 import ./cable { Cable, Place, RoadBox }
 import ./planner { Candidate }
 import ./readings { Continuity, Reading, clears, explains, was_measured }
@@ -161,7 +161,11 @@ pub fn Job.suspect_weight(self) -> Int {
 
 pub fn Job.repair(self, fault: Stretch) -> Repair {
   require fault.from < fault.to <= @cable.span_count()
-  claim result.gap.covers(fault)
+  claim result.gap.from <= fault.from and fault.to <= result.gap.to <= @cable.span_count()
+
+  // The gap only goes past boxes that can't be reached.
+  claim every box in result.gap.from + 1..=fault.from { @cable.is_unreachable(box) }
+  claim every box in fault.to..result.gap.to { @cable.is_unreachable(box) }
 
   // Neither the spare's test nor its splices are asked for at an unreachable box.
   claim not @cable.is_unreachable(result.gap.from) and not @cable.is_unreachable(result.gap.to)
@@ -174,8 +178,30 @@ pub fn Job.repair(self, fault: Stretch) -> Repair {
     }
   }
 
+  claim match result.bypass {
+    :use_spare(wire) => @spares.has(wire) and is_trusted(wire, result.gap, @spare_tests())
+    :test_spare(wire) => @spares.has(wire) and not failed_inside(wire, result.gap, @spare_tests())
+    :impossible => every wire in @spares { failed_inside(wire, result.gap, @spare_tests()) }
+  }
+
+  claim every wire in @spares {
+    if is_trusted(wire, result.gap, @spare_tests()) { result.bypass is :use_spare(_) }
+  }
+
+  // The harm would be to splice into a wire that she has recorded as failing in the gap.
+  claim if result.bypass is :use_spare(wire) {
+    every taken in @spare_results {
+      if taken.wire == wire and taken.lies_within(@cable, result.gap) { taken.is_good }
+    }
+  }
+
   gap = bypass.gap_around(@cable.survey(), fault)
   Repair { gap, bypass: bypass.choose(@spares, gap, @spare_tests()) }
+}
+
+spec fn SpareResult.lies_within(self, cable: Cable, gap: Stretch) -> Bool {
+  (any point in gap.from..=gap.to { cable.is_at(point, @from) })
+    and (any point in gap.from..=gap.to { cable.is_at(point, @to) })
 }
 
 // She has just made the test, so that's where she now stands.

@@ -72,3 +72,12 @@ test "a spare that's taken off the list and typed again keeps its failure" {
   expect job.spares == ["Blue"]
   expect job.repair(fault).bypass == :impossible
 }
+
+test "a good spare gives a bypass only while it's listed" {
+  var job = broken_between_7_and_8()
+  job.spare_results.push(SpareResult { wire: "Blue", from: :box(7), to: :box(8), is_good: true })
+  job.set_spares(["Orange"])
+  expect job.repair(fault).bypass == :test_spare("Orange")
+  job.set_spares(["Orange", "Blue"])
+  expect job.repair(fault).bypass == :use_spare("Blue")
+}
