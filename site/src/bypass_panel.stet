@@ -83,7 +83,7 @@ view SpareForm(job: Job, suggested: Str, gap: Stretch) {
       is_good: (@outcome else return) == :good,
     }
 
-    session.change(it => it.spare_results.push(measured))
+    session.change(it => it.record_spare(measured))
     Window.focus("bypass")
   }
 

@@ -212,6 +212,23 @@ pub fn Job.record(edit self, measured: BoxResult) {
   @standing = :box(measured.box_id)
 }
 
+pub fn Job.record_spare(edit self, measured: SpareResult) {
+  if @cable.has(measured.from) and @cable.has(measured.to) { @spare_results.push(measured) }
+}
+
+// Another tab may have changed the list since it was drawn, so the index alone isn't enough.
+pub fn Job.remove_result(edit self, index: Size, shown: BoxResult) {
+  if @results.get(index) == shown { _ = @results.remove(index) }
+}
+
+pub fn Job.remove_spare_result(edit self, index: Size, shown: SpareResult) {
+  if @spare_results.get(index) == shown { _ = @spare_results.remove(index) }
+}
+
+pub fn Job.stand_at(edit self, place: Place) {
+  if @cable.has(place) { @standing = place }
+}
+
 pub fn Job.set_unreachable(edit self, box_id: Int, is_unreachable: Bool) {
   @cable.change_box(box_id, box => box.is_unreachable = is_unreachable)
 }

@@ -43,21 +43,21 @@ test "a conflict names the two results that disagree, by their boxes' numbers to
 test "a spare's failure still counts once a box at its end is unreachable" {
   var job = broken_between_7_and_8()
   job.set_spares(["Blue"])
-  job.spare_results.push(SpareResult { wire: "Blue", from: :cabinet, to: :button, is_good: true })
-  job.spare_results.push(SpareResult { wire: "Blue", from: :box(7), to: :box(8), is_good: false })
+  job.record_spare(SpareResult { wire: "Blue", from: :cabinet, to: :button, is_good: true })
+  job.record_spare(SpareResult { wire: "Blue", from: :box(7), to: :box(8), is_good: false })
   job.set_unreachable(each(7, 8), true)
   expect job.repair(fault).bypass == :impossible
 }
 
 test "a spare can be tested from either end" {
   var job = broken_between_7_and_8()
-  job.spare_results.push(SpareResult { wire: "Blue", from: :box(8), to: :box(7), is_good: true })
+  job.record_spare(SpareResult { wire: "Blue", from: :box(8), to: :box(7), is_good: true })
   expect job.repair(fault) == Repair { gap: fault, bypass: :use_spare("Blue") }
 }
 
 test "losing a box at the gap's end widens the gap, and the old test no longer covers it" {
   var job = broken_between_7_and_8()
-  job.spare_results.push(SpareResult { wire: "Blue", from: :box(7), to: :box(8), is_good: true })
+  job.record_spare(SpareResult { wire: "Blue", from: :box(7), to: :box(8), is_good: true })
   job.set_unreachable(8, true)
   expect job.step() == :found(fault)
   expect job.repair(fault)
@@ -66,7 +66,7 @@ test "losing a box at the gap's end widens the gap, and the old test no longer c
 
 test "a spare that's taken off the list and typed again keeps its failure" {
   var job = broken_between_7_and_8()
-  job.spare_results.push(SpareResult { wire: "Blue", from: :box(7), to: :box(8), is_good: false })
+  job.record_spare(SpareResult { wire: "Blue", from: :box(7), to: :box(8), is_good: false })
   job.set_spares([])
   job.set_spares([" blue ", "BLUE", " "])
   expect job.spares == ["Blue"]
@@ -75,7 +75,7 @@ test "a spare that's taken off the list and typed again keeps its failure" {
 
 test "a good spare gives a bypass only while it's listed" {
   var job = broken_between_7_and_8()
-  job.spare_results.push(SpareResult { wire: "Blue", from: :box(7), to: :box(8), is_good: true })
+  job.record_spare(SpareResult { wire: "Blue", from: :box(7), to: :box(8), is_good: true })
   job.set_spares(["Orange"])
   expect job.repair(fault).bypass == :test_spare("Orange")
   job.set_spares(["Orange", "Blue"])

@@ -45,7 +45,7 @@ pub fn record(measured: BoxResult) {
 fn skip(box_id: Int, is_there: Bool) {
   session.change(it => {
     it.set_unreachable(box_id, true)
-    if is_there { it.standing = :box(box_id) }
+    if is_there { it.stand_at(:box(box_id)) }
   })
 
   Window.focus("advice")

@@ -1,7 +1,7 @@
 // The results so far, with what each one cleared.
 import icons { Icon }
 import widgets/toasts
-import ./job { Job }
+import ./job { BoxResult, Job, SpareResult }
 import ./other_test
 import ./report
 import ./session
@@ -20,7 +20,7 @@ pub view ResultsPanel(job: Job) {
         <Entry
           title={words.title(job.cable, reading.box)}
           name="result {index + 1}"
-          on.remove={remove(index)}
+          on.remove={remove(index, job.results[index])}
         >
           <span>{words.reading(reading)}</span>
           <small>{words.effect(job.cable, @taken, index)}</small>
@@ -30,7 +30,7 @@ pub view ResultsPanel(job: Job) {
         <Entry
           title="Spare: {spare.wire}"
           name="spare test {index + 1}"
-          on.remove={remove_spare_test(index)}
+          on.remove={remove_spare_test(index, job.spare_results[index])}
         >
           <span>{words.spare_test(job.cable, spare)}</span>
         </Entry>
@@ -57,9 +57,11 @@ action copy_report() {
   }
 }
 
-fn remove(index: Size) { session.change(it => _ = it.results.remove(index)) }
+fn remove(index: Size, shown: BoxResult) { session.change(it => it.remove_result(index, shown)) }
 
-fn remove_spare_test(index: Size) { session.change(it => _ = it.spare_results.remove(index)) }
+fn remove_spare_test(index: Size, shown: SpareResult) {
+  session.change(it => it.remove_spare_result(index, shown))
+}
 
 view Entry(title: Str, name: Str, on.remove, children: view()) {
   <li>

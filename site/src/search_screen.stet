@@ -1,5 +1,6 @@
 // The screen for the roadside: what to do now, and what has been done.
 import ./bypass_panel { BypassPanel }
+import ./cable { Place }
 import ./comparison { Comparison }
 import ./conflict_card { ConflictCard }
 import ./fault_card { FaultCard }
@@ -38,7 +39,7 @@ view Whereabouts(job: Job) {
   <section class="panel">
     <label>
       "You are at"
-      <select value={job.standing_point()} on.change={move_to(value)}>
+      <select value={job.standing_point()} on.change={move_to(job.cable.place_at(value))}>
         for point in 0..=job.cable.span_count() {
           <option value="{point}">{words.title(job.cable, point)}</option>
         }
@@ -59,6 +60,6 @@ view Whereabouts(job: Job) {
   </section>
 }
 
-fn move_to(point: Size) { session.change(it => it.standing = it.cable.place_at(point)) }
+fn move_to(place: Place) { session.change(it => it.stand_at(place)) }
 
 fn reopen(box_id: Int) { session.change(it => it.set_unreachable(box_id, false)) }

@@ -22,12 +22,15 @@ pub fn change(make_change: pure fn(edit Job)) {
   @saved.set(changed)
 }
 
+// A tab that was frozen hasn't heard of another's changes, so these look for them first.
 pub fn undo_change() {
+  @saved.read_again()
   var changed = copy @saved.value
   if @history.undo(edit changed) { @saved.set(changed) }
 }
 
 pub fn redo_change() {
+  @saved.read_again()
   var changed = copy @saved.value
   if @history.redo(edit changed) { @saved.set(changed) }
 }

@@ -1,0 +1,77 @@
+// A phone freezes a tab that's out of sight. That tab misses what another one saves meanwhile, so
+// its next press is made on a picture of the job that's out of date.
+import json
+import test_tabs { BrowserTab, css, open_tab }
+import ./job { BoxResult, Job }
+import ./steps { find_the_break, record, record_spare, skip }
+
+with test_tabs
+
+const beyond_box_2 = BoxResult { box_id: 2, toward_cabinet: :continuous, toward_button: :open }
+
+fn change_unheard(tab: BrowserTab, make_change: fn(edit Job)) {
+  var job = json.decode<Job>(tab.stored(:local, "job") else panic("nothing is saved yet"))
+  make_change(edit job)
+  tab.store(:local, "job", json.encode(job), is_heard: false)
+}
+
+fn listed(tab: BrowserTab) -> List<Text> { tab.texts(css(".results strong")) }
+
+test "neither Undo nor Redo erases a result that the tab hadn't heard of" {
+  tab = open_tab("/")
+  find_the_break(tab)
+  tab.click("Undo")
+  change_unheard(tab, job => job.record(beyond_box_2))
+  tab.click(each("Undo", "Redo"))
+  tab.reload()
+  expect listed(tab) == ["Box 8 · New hydrant", "Box 2 · Pharmacy"]
+}
+
+test "a result is added to one that the tab hadn't heard of" {
+  tab = open_tab("/")
+  record(tab, "open", "continuous")
+  change_unheard(tab, job => job.record(beyond_box_2))
+  record(tab, "continuous", "open")
+  expect listed(tab) == ["Box 8 · New hydrant", "Box 2 · Pharmacy", "Box 7 · Bakery"]
+}
+
+test "removing a result that has already gone doesn't remove the next one" {
+  tab = open_tab("/")
+  find_the_break(tab)
+  change_unheard(tab, job => job.remove_result(0, copy job.results[0]))
+  tab.click("Remove result 1")
+  expect listed(tab) == ["Box 7 · Bakery"]
+}
+
+test "removing a spare's test that has already gone doesn't forget another's failure" {
+  tab = open_tab("/")
+  find_the_break(tab)
+  for _ in 0..2 { record_spare(tab, "Failed") }
+  change_unheard(tab, job => job.remove_spare_result(0, copy job.spare_results[0]))
+  tab.click("Remove spare test 1")
+  expect listed(tab) == ["Box 8 · New hydrant", "Box 7 · Bakery", "Spare: Blue"]
+}
+
+test "a spare's test to a box that has gone isn't recorded" {
+  tab = open_tab("/")
+  find_the_break(tab)
+  change_unheard(tab, job => job.remove_box(8))
+  record_spare(tab, "Good")
+  expect listed(tab) == ["Box 7 · Bakery"]
+}
+
+test "arriving at a box that has gone doesn't put her back at the cabinet" {
+  tab = open_tab("/")
+  tab.type("You are at", "Button")
+  change_unheard(tab, job => job.remove_box(10))
+  skip(tab, why: "I'm there, but can't open it")
+  expect tab.is_visible("Walk from the button")
+}
+
+test "she's put at the box that she chose, though its number has changed" {
+  tab = open_tab("/")
+  tab.type("You are at", "Button")
+  change_unheard(tab, job => job.remove_box(1))
+  tab.type("You are at", "Box 7 · Bakery")
+  expect tab.is_visible("Walk from box 6")
+}
