@@ -24,7 +24,7 @@ pub view BoxList(cable: Cable) {
         name={box => if box.landmark.is_blank() { "Unnamed box" } else { box.landmark }}
         label="Boxes, from the cabinet to the button"
         by_handle_only={true}
-        on.move={session.change(it => it.cable.move_box(value))}
+        on.move={session.change(it => it.move_box(value))}
       >
         view row(box) { <BoxRow cable={cable} box={box}/> }
       </Sortable>
@@ -61,7 +61,7 @@ view BoxRow(cable: Cable, box: RoadBox) {
           type="checkbox"
           aria-label="Unreachable: box {number}"
           checked={box.is_unreachable}
-          on.change={change_box(id, it => it.is_unreachable = checked)}
+          on.change={session.change(it => it.set_unreachable(id, checked))}
         />
         "Unreachable"
       </label>
@@ -108,7 +108,7 @@ view AddBox(is_full: Bool) {
 
   fn add() {
     typed = replace(edit @landmark, "")
-    session.change(it => it.cable.add_box(typed))
+    session.change(it => it.add_box(typed))
   }
 
   <form class="add" on.submit={add()}>
@@ -125,13 +125,13 @@ view AddBox(is_full: Bool) {
 }
 
 fn change_box(id: Int, make_change: pure fn(edit RoadBox)) {
-  session.change(it => it.cable.change_box(id, make_change))
+  session.change(it => it.change_box(id, make_change))
 }
 
 fn change_span(end: Place, make_change: pure fn(edit Span)) {
   match end {
     :box(id) => change_box(id, box => make_change(edit box.span))
-    else => session.change(it => make_change(edit it.cable.last_span))
+    else => session.change(it => it.change_last_span(make_change))
   }
 }
 

@@ -116,6 +116,9 @@ pub fn Cable.distance(self, from: Size, to: Size) -> Int {
 
 // Adds a box just before the button, unless the cable is full.
 pub fn Cable.add_box(edit self, landmark: Str) {
+  claim @boxes.size == min((old @boxes).size + 1, max_boxes)
+  claim every index, box in old @boxes { @boxes[index] == box }
+
   if @boxes.size == max_boxes { return }
   id = (@boxes.map(box => box.id).max() else 0) + 1
   @boxes.push(RoadBox { id, landmark: landmark.trim() })
@@ -129,9 +132,18 @@ pub fn Cable.change_box(edit self, id: Int, make_change: pure fn(edit RoadBox)) 
   }
 }
 
-pub fn Cable.move_box(edit self, move: Move<Int>) { move.apply(edit @boxes, box => box.id) }
+pub fn Cable.move_box(edit self, move: Move<Int>) {
+  claim is_permutation(@boxes, old @boxes)
 
-pub fn Cable.remove_box(edit self, id: Int) { @boxes.retain(box => box.id != id) }
+  move.apply(edit @boxes, box => box.id)
+}
+
+pub fn Cable.remove_box(edit self, id: Int) {
+  claim @boxes == (old @boxes).filter(box => box.id != id)
+  claim every place: Place { @has(place) == (old @has(place) and place != :box(id)) }
+
+  @boxes.retain(box => box.id != id)
+}
 
 // The time that it takes to get at a box's wires, before any testing.
 pub fn Timings.minutes_to_open(self, access: Access) -> Minutes {

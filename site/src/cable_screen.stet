@@ -29,7 +29,7 @@ view JobFields(job: Job) {
     </label>
     <label>
       "The lengths are in"
-      <select value={job.cable.unit} on.change={session.change(it => it.cable.unit = value)}>
+      <select value={job.cable.unit} on.change={session.change(it => it.set_unit(value))}>
         for unit in Unit.all { <option value={unit.name}>{unit.name}</option> }
       </select>
     </label>
@@ -42,7 +42,7 @@ view TimingFields(timings: Timings) {
     <h2>"How long things take"</h2>
     <label>
       "Walking pace"
-      <select value={timings.pace} on.change={session.change(it => it.cable.timings.pace = value)}>
+      <select value={timings.pace} on.change={change_timings(it => it.pace = value)}>
         for pace in Pace.all {
           <option value={pace.name}>"{pace.label}, {pace.meters_a_minute} m a minute"</option>
         }
@@ -51,19 +51,23 @@ view TimingFields(timings: Timings) {
     <MinutesField
       label="Minutes to test at a box"
       minutes={timings.testing}
-      on.change={session.change(it => it.cable.timings.testing = value)}
+      on.change={change_timings(it => it.testing = value)}
     />
     <MinutesField
       label="Extra minutes to free a lid"
       minutes={timings.freeing_lid}
-      on.change={session.change(it => it.cable.timings.freeing_lid = value)}
+      on.change={change_timings(it => it.freeing_lid = value)}
     />
     <MinutesField
       label="Extra minutes to close a lane"
       minutes={timings.closing_lane}
-      on.change={session.change(it => it.cable.timings.closing_lane = value)}
+      on.change={change_timings(it => it.closing_lane = value)}
     />
   </section>
+}
+
+fn change_timings(make_change: pure fn(edit Timings)) {
+  session.change(it => it.change_timings(make_change))
 }
 
 view MinutesField(label: Str, minutes: Minutes, on.change: Minutes) {

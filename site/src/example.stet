@@ -20,7 +20,7 @@ pub fn harbor_road() -> Job {
     box(11, "Park gate", 40, hazards: [:flooding, :old_splice]),
     box(12, "School crossing", 55),
   ]
-  Job { title, cable: Cable(boxes, Span { length: 10 }, :meters), spares: ["Orange", "Blue"] }
+  Job(title, Cable(boxes, Span { length: 10 }, :meters), ["Orange", "Blue"])
 }
 
 fn box(

@@ -2,30 +2,51 @@
 // measured. Everything that the page advises is worked out from this.
 import json { Json }
 import unicode
+import extra/sortable/moves { Move }
 import ./bypass { Bypass, SpareTest, failed_inside, is_trusted }
-import ./cable { Cable, Place, RoadBox }
+import ./cable { Cable, Place, RoadBox, Timings }
 import ./planner { Candidate }
 import ./readings { Continuity, Reading, clears, explains, was_measured }
 import ./search { Step, are_ranked, is_final_answer }
 import ./span { Length, Span, Unit }
 import ./stretch { Stretch }
 
+part job_edits
+
 pub data BoxResult is Json { box_id: Int, toward_cabinet: Continuity, toward_button: Continuity }
 
 pub data SpareResult is Json { wire: Text, from: Place, to: Place, is_good: Bool }
 
-pub data Job is Json {
-  title: Text = "",
-  cable: Cable = Cable([], Span {}, :meters),
-  spares: List<Text> = [],
-  standing: Place = :cabinet,
-  results: List<BoxResult> = [],
-  spare_results: List<SpareResult> = [],
+// A handler can only edit the readonly fields through the methods in job_edits.
+pub type Job {
+  pub title: Text = "",
+  pub readonly cable: Cable = Cable([], Span {}, :meters),
+  pub readonly spares: List<Text> = [],
+  pub readonly standing: Place = :cabinet,
+  pub readonly results: List<BoxResult> = [],
+  pub readonly spare_results: List<SpareResult> = [],
 }
-  where results.all(taken => cable.has(:box(taken.box_id)))
-    and spare_results.all(taken => cable.has(taken.from) and cable.has(taken.to))
+  claim every taken in @results { @cable.has(:box(taken.box_id)) }
+  claim every taken in @spare_results { @cable.has(taken.from) and @cable.has(taken.to) }
+
+  // These cover edits that are added later too. Each exception claims just what it changes.
+  claim every method except [record, remove_result, remove_box] { @results == old @results }
+  claim every method except [record_spare, remove_spare_result, remove_box] {
+    @spare_results == old @spare_results
+  }
+  claim every method except [record, stand_at, remove_box] { @standing == old @standing }
+  claim every method except [set_spares] { @spares == old @spares }
+
+  // No edit leaves her at a box that has gone.
+  claim every method {
+    if (old @cable).has(old @standing) { @cable.has(@standing) }
+  }
+
+pub Job is Json
 
 pub data Repair { gap: Stretch, bypass: Bypass }
+
+pub fn Job.new(title: Str, cable: Cable, spares: List<Text>) -> Job { Job { title, cable, spares } }
 
 // A job with evenly spaced boxes, about which nothing else is known yet.
 pub fn Job.blank(title: Str, box_count: Size, length: Length, unit: Unit) -> Job {
@@ -202,53 +223,4 @@ pub fn Job.repair(self, fault: Stretch) -> Repair {
 spec fn SpareResult.lies_within(self, cable: Cable, gap: Stretch) -> Bool {
   (any point in gap.from..=gap.to { cable.is_at(point, @from) })
     and (any point in gap.from..=gap.to { cable.is_at(point, @to) })
-}
-
-// She has just made the test, so that's where she now stands.
-pub fn Job.record(edit self, measured: BoxResult) {
-  // Another tab may have removed the box while its form was open.
-  if not @cable.has(:box(measured.box_id)) { return }
-  @results.push(measured)
-  @standing = :box(measured.box_id)
-}
-
-pub fn Job.record_spare(edit self, measured: SpareResult) {
-  if @cable.has(measured.from) and @cable.has(measured.to) { @spare_results.push(measured) }
-}
-
-// Another tab may have changed the list since it was drawn, so the index alone isn't enough.
-pub fn Job.remove_result(edit self, index: Size, shown: BoxResult) {
-  if @results.get(index) == shown { _ = @results.remove(index) }
-}
-
-pub fn Job.remove_spare_result(edit self, index: Size, shown: SpareResult) {
-  if @spare_results.get(index) == shown { _ = @spare_results.remove(index) }
-}
-
-pub fn Job.stand_at(edit self, place: Place) {
-  if @cable.has(place) { @standing = place }
-}
-
-pub fn Job.set_unreachable(edit self, box_id: Int, is_unreachable: Bool) {
-  @cable.change_box(box_id, box => box.is_unreachable = is_unreachable)
-}
-
-// The tests made at a box go with it, or a later box that got its id would inherit them.
-pub fn Job.remove_box(edit self, box_id: Int) {
-  place = Place.box(box_id)
-  point = @cable.point_of(place) else return
-  if @standing == place { @standing = @cable.place_at(point - 1) }
-  @results.retain(it => it.box_id != box_id)
-  @spare_results.retain(it => it.from != place and it.to != place)
-  @cable.remove_box(box_id)
-}
-
-// A wire keeps its first spelling, so typing "blue" doesn't make a fresh wire of a failed "Blue".
-pub fn Job.set_spares(edit self, names: [Text]) {
-  known = @spare_results.map(it => it.wire) + names.map(name => unicode.trim(name))
-  @spares.clear()
-  for name in names {
-    wire = known.first_where(it => unicode.name_key(it) == unicode.name_key(name)) else continue
-    if not wire.is_empty() and not @spares.has(wire) { @spares.push(wire) }
-  }
 }

@@ -18,7 +18,8 @@ pub view NewJobDialog(on.start, on.close) {
     var job = Job.blank(@title, @box_count else return, @length else return, @unit)
 
     // How long things take depends on the technician more than on the street.
-    job.cable.timings = session.current.cable.timings
+    timings = session.current.cable.timings
+    job.change_timings(it => it = timings)
     open(job)
   }
 

@@ -1,0 +1,117 @@
+// Every way to edit a job. Another tab may have changed it since the page was drawn, so an edit
+// does nothing if the box or the result that it names has gone.
+part of job
+
+// She has just made the test, so that's where she now stands.
+pub fn Job.record(edit self, measured: BoxResult) {
+  claim @cable == old @cable
+  claim if @cable.has(:box(measured.box_id)) {
+    @results == old @results + [measured] and @standing == :box(measured.box_id)
+  } else {
+    self == old self
+  }
+
+  if not @cable.has(:box(measured.box_id)) { return }
+  @results.push(measured)
+  @standing = :box(measured.box_id)
+}
+
+pub fn Job.record_spare(edit self, measured: SpareResult) {
+  claim @cable == old @cable
+  claim if @cable.has(measured.from) and @cable.has(measured.to) {
+    @spare_results == old @spare_results + [measured]
+  } else {
+    self == old self
+  }
+
+  if @cable.has(measured.from) and @cable.has(measured.to) { @spare_results.push(measured) }
+}
+
+pub fn Job.remove_result(edit self, index: Size, shown: BoxResult) {
+  spec before = old @results
+  claim @cable == old @cable
+  claim if before.get(index) == shown {
+    @results == before[..index] + before[index + 1..]
+  } else {
+    self == old self
+  }
+
+  if @results.get(index) == shown { _ = @results.remove(index) }
+}
+
+pub fn Job.remove_spare_result(edit self, index: Size, shown: SpareResult) {
+  spec before = old @spare_results
+  claim @cable == old @cable
+  claim if before.get(index) == shown {
+    @spare_results == before[..index] + before[index + 1..]
+  } else {
+    self == old self
+  }
+
+  if @spare_results.get(index) == shown { _ = @spare_results.remove(index) }
+}
+
+pub fn Job.stand_at(edit self, place: Place) {
+  claim @cable == old @cable
+  claim @standing == if @cable.has(place) { place } else { old @standing }
+
+  if @cable.has(place) { @standing = place }
+}
+
+pub fn Job.set_unreachable(edit self, box_id: Int, is_unreachable: Bool) {
+  claim @cable.boxes.size == (old @cable.boxes).size
+  claim every index, box in old @cable.boxes {
+    @cable.boxes[index] == if box.id == box_id { RoadBox { ..box, is_unreachable } } else { box }
+  }
+
+  @cable.change_box(box_id, box => box.is_unreachable = is_unreachable)
+}
+
+pub fn Job.add_box(edit self, landmark: Str) { @cable.add_box(landmark) }
+
+pub fn Job.move_box(edit self, move: Move<Int>) { @cable.move_box(move) }
+
+pub fn Job.change_box(edit self, box_id: Int, make_change: pure fn(edit RoadBox)) {
+  @cable.change_box(box_id, make_change)
+}
+
+pub fn Job.change_last_span(edit self, make_change: pure fn(edit Span)) {
+  make_change(edit @cable.last_span)
+}
+
+pub fn Job.change_timings(edit self, make_change: pure fn(edit Timings)) {
+  make_change(edit @cable.timings)
+}
+
+pub fn Job.set_unit(edit self, unit: Unit) { @cable.unit = unit }
+
+// The tests made at a box go with it, or a later box that got its id would inherit them.
+pub fn Job.remove_box(edit self, box_id: Int) {
+  spec gone = Place.box(box_id)
+  claim @cable.boxes == (old @cable.boxes).filter(box => box.id != box_id)
+  claim @results == (old @results).filter(it => it.box_id != box_id)
+  claim @spare_results == (old @spare_results).filter(it => it.from != gone and it.to != gone)
+  claim if old @standing != gone { @standing == old @standing }
+
+  // If she was at that box, she's now at the place before it.
+  claim every index, box in old @cable.boxes {
+    if box.id == box_id and old @standing == gone { (old @cable).is_at(index, @standing) }
+  }
+
+  place = Place.box(box_id)
+  point = @cable.point_of(place) else return
+  if @standing == place { @standing = @cable.place_at(point - 1) }
+  @results.retain(it => it.box_id != box_id)
+  @spare_results.retain(it => it.from != place and it.to != place)
+  @cable.remove_box(box_id)
+}
+
+// A wire keeps its first spelling, so typing "blue" doesn't make a fresh wire of a failed "Blue".
+pub fn Job.set_spares(edit self, names: [Text]) {
+  known = @spare_results.map(it => it.wire) + names.map(name => unicode.trim(name))
+  @spares.clear()
+  for name in names {
+    wire = known.first_where(it => unicode.name_key(it) == unicode.name_key(name)) else continue
+    if not wire.is_empty() and not @spares.has(wire) { @spares.push(wire) }
+  }
+}
