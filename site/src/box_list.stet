@@ -137,5 +137,7 @@ fn change_span(end: Place, make_change: pure fn(edit Span)) {
 
 fn remove_box(id: Int, number: Size) {
   session.change(it => it.remove_box(id))
-  toasts.show("Removed box {number}, with the span before it and any tests made there.")
+  toasts.show(
+    "Removed box {number}, with the span before it and any tests made there. A spare's failure still counts."
+  )
 }

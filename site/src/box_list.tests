@@ -73,3 +73,19 @@ test "a bypass is withdrawn when a box at its end becomes unreachable" {
   expect advice(tab) == "The break is between box 7 and box 8"
   expect verdict(tab) == "Not known yet. Test Orange between box 6 and box 8."
 }
+
+test "removing a box doesn't turn a spare that failed into a bypass" {
+  tab = open_tab("/")
+  find_the_break(tab)
+  record_spare(tab, "Failed")
+  tab.type("Spare", "Orange")
+  tab.type("Tested from", "Cabinet")
+  tab.type("Tested to", "Button")
+  record_spare(tab, "Good")
+  record_at(tab, "Box 9 · Depot driveway", "open", "continuous")
+  tab.click("Describe the cable")
+  tab.click("Remove box 8")
+  tab.click("Find the break")
+  expect tab.texts(css(".conditions .badge")) == ["Orange: failed", "Blue: not proven"]
+  expect verdict(tab) == "Not known yet. Test Blue between box 7 and box 8."
+}

@@ -81,3 +81,13 @@ test "a good spare gives a bypass only while it's listed" {
   job.set_spares(["Orange", "Blue"])
   expect job.repair(fault).bypass == :use_spare("Blue")
 }
+
+test "removing a box moves a failure's end outward, and drops a good test that ended there" {
+  (box_id, from, to) = each((7, 6, 8), (8, 7, 9))
+  var job = harbor_road()
+  job.record_spare(SpareResult { wire: "Blue", from: :box(8), to: :box(7), is_good: false })
+  job.record_spare(SpareResult { wire: "Orange", from: :box(7), to: :box(8), is_good: true })
+  job.remove_box(box_id)
+  expect job.spare_results
+    == [SpareResult { wire: "Blue", from: :box(from), to: :box(to), is_good: false }]
+}

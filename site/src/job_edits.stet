@@ -85,12 +85,12 @@ pub fn Job.change_timings(edit self, make_change: pure fn(edit Timings)) {
 
 pub fn Job.set_unit(edit self, unit: Unit) { @cable.unit = unit }
 
-// The tests made at a box go with it, or a later box that got its id would inherit them.
+// No test can go on naming the box, or a later box that got its id would inherit it.
 pub fn Job.remove_box(edit self, box_id: Int) {
   spec gone = Place.box(box_id)
   claim @cable.boxes == (old @cable.boxes).filter(box => box.id != box_id)
   claim @results == (old @results).filter(it => it.box_id != box_id)
-  claim @spare_results == (old @spare_results).filter(it => it.from != gone and it.to != gone)
+  claim @spare_results == (old @spare_results).filter_map(it => it.without_box(old @cable, box_id))
   claim if old @standing != gone { @standing == old @standing }
 
   // If she was at that box, she's now at the place before it.
@@ -98,12 +98,41 @@ pub fn Job.remove_box(edit self, box_id: Int) {
     if box.id == box_id and old @standing == gone { (old @cable).is_at(index, @standing) }
   }
 
+  // The harm would be to forget a failure, and so to trust a wire that's broken.
+  claim every taken in old @spare_results {
+    taken.is_good or (any it in @spare_results { it.wire == taken.wire and not it.is_good })
+  }
+
   place = Place.box(box_id)
   point = @cable.point_of(place) else return
   if @standing == place { @standing = @cable.place_at(point - 1) }
   @results.retain(it => it.box_id != box_id)
-  @spare_results.retain(it => it.from != place and it.to != place)
+  @spare_results = @spare_results.filter_map(it => it.without_box(@cable, box_id))
   @cable.remove_box(box_id)
+}
+
+// What's left of a spare's test once a box is taken off the list. A wire that's broken between two
+// places is also broken between any two around them, so a failure's end moves out by one place.
+fn SpareResult.without_box(self, cable: Cable, box_id: Int) -> SpareResult? {
+  spec ends_there = @from == :box(box_id) or @to == :box(box_id)
+  claim if not ends_there { result == self }
+  claim if ends_there and @is_good { result is none }
+  claim if ends_there and not @is_good and @placed_on(cable) is some(taken) {
+    (from, to) = (taken.over.from, taken.over.to)
+    result is some(it)
+      and it.wire == @wire
+      and not it.is_good
+      and cable.is_at(if cable.is_at(from, :box(box_id)) { from - 1 } else { from }, it.from)
+      and cable.is_at(if cable.is_at(to, :box(box_id)) { to + 1 } else { to }, it.to)
+  }
+
+  gone = Place.box(box_id)
+  if @from != gone and @to != gone { return self }
+  if @is_good { return none }
+  var over = (try @placed_on(cable)).over
+  if cable.place_at(over.from) == gone { over.from -= 1 }
+  if cable.place_at(over.to) == gone { over.to += 1 }
+  SpareResult { ..self, from: cable.place_at(over.from), to: cable.place_at(over.to) }
 }
 
 // A wire keeps its first spelling, so typing "blue" doesn't make a fresh wire of a failed "Blue".
