@@ -9,12 +9,18 @@ pub spec fn is_on_cable(survey: Survey, from: Size, to: Size, standing: Size) ->
   from < to <= survey.weights.size and standing <= survey.weights.size
 }
 
-pub spec fn visit_time(survey: Survey, standing: Size, box: Size) -> Int {
+pub spec fn walk_time(survey: Survey, standing: Size, box: Size) -> Int {
   require standing < survey.points.size and box < survey.points.size
 
   (here, there) = (survey.points[standing], survey.points[box])
   walk = there.seconds_from_cabinet - here.seconds_from_cabinet
-  max(walk, -walk) + (there.test_seconds else 0)
+  max(walk, -walk)
+}
+
+pub spec fn visit_time(survey: Survey, standing: Size, box: Size) -> Int {
+  require standing < survey.points.size and box < survey.points.size
+
+  walk_time(survey, standing, box) + (survey.points[box].test_seconds else 0)
 }
 
 // The cost of the best search of a stretch. It's 0 if there's no box inside that can be tested.

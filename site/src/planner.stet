@@ -1,5 +1,5 @@
 // Ranks the boxes that could be tested next, by the expected time of the whole remaining search.
-import ./least_cost { is_on_cable, least_before, least_cost, least_through }
+import ./least_cost { is_on_cable, least_before, least_cost, least_through, walk_time }
 import ./stretch { Stretch }
 import ./survey { Survey }
 
@@ -62,6 +62,11 @@ pub fn rank(survey: Survey, suspects: Stretch, standing: Size) -> List<Candidate
   }
 
   claim every it in result { result[0].cost <= it.cost }
+  claim every it in result {
+    if it.cost == result[0].cost {
+      walk_time(survey, standing, result[0].box) <= walk_time(survey, standing, it.box)
+    }
+  }
 
   var planner = Planner { survey }
   var candidates = List<Candidate>()

@@ -1,5 +1,5 @@
 // Decides what the page asks for next, from the readings so far.
-import ./least_cost { least_through }
+import ./least_cost { least_through, walk_time }
 import ./planner { Candidate }
 import ./readings { Conflict, Reading, explains, find_conflict, suspects, was_measured }
 import ./stretch { Stretch }
@@ -33,7 +33,8 @@ pub fn next_step(survey: Survey, readings: [Reading], standing: Size) -> Step {
   if candidates.is_empty() { :found(left) } else { :test_next(candidates) }
 }
 
-// Each candidate can be reached and would clear something, and no box is better than the first.
+// The candidates are just the boxes that can be reached and would clear something, each with its
+// true cost. No box is better than the first, and none that's as good is nearer.
 pub spec fn are_ranked(
   survey: Survey,
   left: Stretch,
@@ -44,10 +45,19 @@ pub spec fn are_ranked(
 
   candidates.size > 0
     and (every it in candidates { left.from < it.box < left.to and survey.can_test(it.box) })
+    and (every it in candidates {
+      it.cost == least_through(survey, left.from, left.to, standing, it.box)
+    })
+    and (every it in candidates {
+      if it.cost == candidates[0].cost {
+        walk_time(survey, standing, candidates[0].box) <= walk_time(survey, standing, it.box)
+      }
+    })
     and every other in left.from + 1..left.to {
       if survey.can_test(other) {
-        least_through(survey, left.from, left.to, standing, candidates[0].box)
-          <= least_through(survey, left.from, left.to, standing, other)
+        (any it in candidates { it.box == other })
+          and least_through(survey, left.from, left.to, standing, candidates[0].box)
+            <= least_through(survey, left.from, left.to, standing, other)
       }
     }
 }
