@@ -1,7 +1,7 @@
 // The cable as the technician describes it, and its translation into the planner's numbers.
 import json { Json }
 import extra/sortable/moves { Move }
-import ./span { Span, Unit }
+import ./span { Span, Unit, stated_weight }
 import ./survey { Point, Survey }
 
 // Planning takes time that grows with the cube of this, and has to keep up on a phone.
@@ -160,6 +160,19 @@ pub fn Cable.survey(self) -> Survey {
     result.can_test(point) == (1 <= point <= @boxes.size and not @boxes[point - 1].is_unreachable)
   }
 
+  claim result.weights[@boxes.size] == stated_weight(@last_span, @unit)
+  claim every index, box in @boxes { result.weights[index] == stated_weight(box.span, @unit) }
+  claim every index, box in @boxes {
+    lid = if box.access == :buried { @timings.freeing_lid } else { 0 }
+    lane = if box.access == :in_lane { @timings.closing_lane } else { 0 }
+    box.is_unreachable
+      or result.points[index + 1].test_seconds == (@timings.testing + lid + lane) * 60
+  }
+
+  claim every point in 0..=@span_count() {
+    result.points[point].seconds_from_cabinet == @walk_to(point)
+  }
+
   Survey {
     points: List.filled_by(@span_count() + 1, point => Point {
       seconds_from_cabinet: @seconds_from_cabinet(point),
@@ -169,7 +182,18 @@ pub fn Cable.survey(self) -> Survey {
   }
 }
 
+// She walks along the cable at her pace. The time is rounded down to a second.
+spec fn Cable.walk_to(self, point: Size) -> Int {
+  opaque
+
+  to_box = @boxes[..min(point, @boxes.size)].sum(box => box.span.length)
+  length = if point > @boxes.size { to_box + @last_span.length } else { to_box }
+  length * @unit.millimeters * 60 / (@timings.pace.meters_a_minute * 1000)
+}
+
 fn Cable.seconds_from_cabinet(self, point: Size) -> Size {
+  claim result == @walk_to(point)
+
   millimeters = @distance(0, point) * @unit.millimeters
   millimeters * 60 / (@timings.pace.meters_a_minute * 1000)
 }

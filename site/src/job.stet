@@ -176,6 +176,8 @@ pub fn Job.expected_seconds(self, candidate: Candidate) -> Int {
 }
 
 pub fn Job.suspect_weight(self) -> Int {
+  claim result == @cable.survey().weights[@suspects().from..@suspects().to].sum()
+
   left = @suspects()
   @cable.spans()[left.from..left.to].sum(span => Int(span.weight(@cable.unit)))
 }

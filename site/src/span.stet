@@ -22,6 +22,11 @@ pub const wet_splice_meters = 150
 pub data Span is Json { length: Length = 30, hazards: List<Hazard> = [] }
 
 pub fn Span.set_hazard(edit self, hazard: Hazard, is_present: Bool) {
+  claim @length == old @length
+  claim every it: Hazard {
+    @hazards.has(it) == if it == hazard { is_present } else { old @hazards.has(it) }
+  }
+
   @hazards = Hazard.all.filter(it => if it == hazard { is_present } else { @hazards.has(it) })
 }
 
@@ -29,8 +34,22 @@ pub fn Span.set_hazard(edit self, hazard: Hazard, is_present: Bool) {
 pub fn Span.weight(self, unit: Unit) -> Size {
   // No answer about a span's history rules it out. Only a test can do that.
   claim result > 0
+  claim result == stated_weight(self, unit)
 
   var meters: Size = Hazard.all.filter(it => @hazards.has(it)).sum(it => it.meters)
   if @hazards.has(:flooding) and @hazards.has(:old_splice) { meters += wet_splice_meters }
   @length * unit.millimeters + meters * 1000
+}
+
+// The weights as README.md gives them, apart from the tables that the code reads.
+pub spec fn stated_weight(span: Span, unit: Unit) -> Int {
+  history = match (span.hazards.has(:flooding), span.hazards.has(:old_splice)) {
+    (false, false) => 0
+    (true, false) => 100
+    (false, true) => 150
+    (true, true) => 400
+  }
+
+  digging = if span.hazards.has(:digging) { 300 } else { 0 }
+  span.length * (if unit == :feet { 305 } else { 1000 }) + (history + digging) * 1000
 }
