@@ -137,6 +137,18 @@ fn SpareResult.without_box(self, cable: Cable, box_id: Int) -> SpareResult? {
 
 // A wire keeps its first spelling, so typing "blue" doesn't make a fresh wire of a failed "Blue".
 pub fn Job.set_spares(edit self, names: [Text]) {
+  claim @cable == old @cable
+  claim every wire in @spares {
+    any name in names { unicode.name_key(name) == unicode.name_key(wire) }
+  }
+
+  claim every wire in @spares {
+    was_tested = any it in @spare_results { unicode.name_key(it.wire) == unicode.name_key(wire) }
+    if was_tested {
+      any it in @spare_results { it.wire == wire }
+    }
+  }
+
   known = @spare_results.map(it => it.wire) + names.map(name => unicode.trim(name))
   @spares.clear()
   for name in names {
