@@ -1,5 +1,5 @@
 import test_tabs { css, open_tab }
-import ./steps { find_the_break, record, record_spare, skip, verdict }
+import ./steps { find_the_break, record, record_spare, skip, toggle_unreachable, verdict }
 
 with test_tabs
 
@@ -47,4 +47,30 @@ test "a spare's test needs two different places that can be reached" {
   tab.type("Outcome", "Good")
   tab.type("Tested to", "Box 8 · New hydrant")
   expect tab.is_disabled("Record spare")
+}
+
+test "while a box at the gap's end is unreachable, a failure stands and a good test falls short" {
+  (box, gap) = each((7, "box 6 and box 8"), (8, "box 7 and box 9"))
+  tab = open_tab("/")
+  find_the_break(tab)
+  record_spare(tab, "Failed")
+  record_spare(tab, "Good")
+  toggle_unreachable(tab, box)
+  tab.reload()
+  expect tab.texts(css(".conditions .badge")) == ["Orange: failed", "Blue: not proven"]
+  expect verdict(tab) == "Not known yet. Test Blue between {gap}."
+  expect tab.texts(css(".results li span"))[2..]
+    == ["Failed between box 7 and box 8", "Good between box 7 and box 8"]
+
+  toggle_unreachable(tab, box)
+  expect verdict(tab) == "Yes. Blue tested good between box 7 and box 8."
+}
+
+test "a bypass is withdrawn when its spare is taken off the list" {
+  tab = open_tab("/")
+  find_the_break(tab)
+  record_spare(tab, "Failed")
+  record_spare(tab, "Good")
+  tab.click("Remove: Blue")
+  expect verdict(tab) == "No. Every spare has failed between box 7 and box 8."
 }

@@ -91,3 +91,10 @@ test "removing a box moves a failure's end outward, and drops a good test that e
   expect job.spare_results
     == [SpareResult { wire: "Blue", from: :box(from), to: :box(to), is_good: false }]
 }
+
+test "every spare of a large cable is listed, in order" {
+  var job = harbor_road()
+  names = List.filled_by(40, index => "Core {index}")
+  job.set_spares(names)
+  expect job.spares == names
+}

@@ -1,5 +1,5 @@
 import test_tabs { open_tab }
-import ./steps { find_the_break, record, record_spare, skip }
+import ./steps { find_the_break, record, record_at, record_spare, skip }
 
 with test_tabs
 
@@ -30,5 +30,22 @@ test "the report of an unfinished job says where to go on" {
     Test next: Box 11 · Park gate
     - Box 8 · New hydrant: Continuous to the cabinet, open to the button
     - Box 10 · Creek culvert: Unreachable
+    """
+}
+
+test "the report of a conflict says what it is, and still has a spare's failure" {
+  tab = open_tab("/")
+  find_the_break(tab)
+  record_spare(tab, "Failed")
+  record_at(tab, "Box 2 · Pharmacy", "open", "continuous")
+  tab.click("Copy a report")
+  expect tab.copied() == """
+    Cable fault: Harbor Road (an example)
+    One break can't explain these results.
+    One result puts the break before box 2, and another puts it beyond box 7.
+    - Box 8 · New hydrant: Open to the cabinet, continuous to the button
+    - Box 7 · Bakery: Continuous to the cabinet, open to the button
+    - Box 2 · Pharmacy: Open to the cabinet, continuous to the button
+    - Spare Orange: Failed between box 7 and box 8
     """
 }

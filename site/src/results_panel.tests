@@ -1,5 +1,5 @@
 import test_tabs { css, open_tab }
-import ./steps { advice, chances, record, record_at, skip }
+import ./steps { advice, chances, record, record_at, skip, start_job }
 
 with test_tabs
 
@@ -42,4 +42,17 @@ test "the dialog offers no unreachable box, and forgets a test that's canceled" 
   tab.click("Record a test at another box")
   tab.type("Tested at", "Box 2 · Pharmacy")
   expect tab.count(css("[aria-pressed=true]")) == 0
+}
+
+test "a result at each of a dozen boxes is kept, counted, listed and reported" {
+  tab = open_tab("/")
+  start_job(tab, 12)
+  boxes = List.filled_by(12, index => "Box {index + 1}")
+  for box in boxes { record_at(tab, box, "continuous", "open") }
+  tab.reload()
+  expect advice(tab) == "The break is between box 12 and the button"
+  expect tab.texts(css(".results strong")) == boxes
+  tab.click("Copy a report")
+  lines = boxes.map(box => "- {box}: Continuous to the cabinet, open to the button")
+  expect tab.copied() is some(copied) and copied.ends_with(lines.join("\n"))
 }

@@ -38,6 +38,12 @@ pub fn skip(tab: BrowserTab, why: Str = "I can't get there") {
   tab.click(why)
 }
 
+pub fn toggle_unreachable(tab: BrowserTab, number: Int) {
+  tab.click("Describe the cable")
+  tab.click("Unreachable: box {number}")
+  tab.click("Find the break")
+}
+
 pub fn advice(tab: BrowserTab) -> Text { tab.texts(css("#advice")).join("") }
 
 // Each span's label in the drawing, with a dash for one that's drawn as cleared.
