@@ -74,8 +74,6 @@ pub proof fn no_search_beats_the_request(
   spec first = candidates[0].box
   some_plan_costs_the_least(survey, left.from, first, first, first)
   some_plan_costs_the_least(survey, first, left.to, first, left.to)
-  some_plan_costs_the_least(survey, left.from, left.to, standing, left.to)
-  no_plan_costs_less(survey, other, left.from, left.to, standing)
   if other is :visit(box, if_before, if_beyond) {
     no_plan_costs_less(survey, if_before, left.from, box, box)
     no_plan_costs_less(survey, if_beyond, box, left.to, box)
