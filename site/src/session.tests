@@ -75,3 +75,14 @@ test "she's put at the box that she chose, though its number has changed" {
   tab.type("You are at", "Box 7 · Bakery")
   expect tab.is_visible("Walk from box 6")
 }
+
+test "looking for unheard changes doesn't undo more than one result that couldn't be saved" {
+  tab = open_tab("/")
+  tab.type("You are at", "Box 1 · Cabinet apron")
+  tab.set_storage_full(true)
+  find_the_break(tab)
+  tab.click("Undo")
+  expect listed(tab) == ["Box 8 · New hydrant"]
+  tab.click("Redo")
+  expect listed(tab) == ["Box 8 · New hydrant", "Box 7 · Bakery"]
+}
