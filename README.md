@@ -8,6 +8,7 @@ It runs in the browser with no server, and is written in Stet. Stet's pages are 
 
 - **Is this the test that your crews make?** The brief doesn't name one. Here the button's wire is strapped to ground at both ends, and each half is metered to ground at a box. That needs a ground at each box, and finds an open wire but not a short. No technician has reviewed the instructions.
 - **Are the hazards weighed fairly?** A span's chance follows its length. Digging counts as 300 m more, an old splice as 150 m, flooding as 100 m, and a flooded splice as a further 150 m. These are guesses, kept in `span.stet`. They change the order of the tests, and never which spans are cleared.
+- **Should a spare's failure outlast a box that it was tested from?** Here it does. If it went with the box, as other tests do, the page could offer a wire that's known to be broken as a bypass. The cost is that the list and the report then give it a wider stretch than was metered. It can still be removed by hand.
 
 ## Using it
 
@@ -26,31 +27,48 @@ The job is saved in the browser as you go. Undo lasts until a reload, or until a
 
 ## The rules that it keeps
 
-These are proved of the functions that work out the advice, for every call that returns.
+These are proved of the job's own functions, which are the ones that the page calls, for every call that returns.
 
 | Rule | Claims in site/src |
 |-|-|
-| **Each result removes exactly the spans that it clears,** which are those on a side that read continuous. If there's one break and the readings are true, its span is never removed. | `readings`, `job` |
-| **An unreachable box is never requested,** for a test, for a spare's test or for a splice. | `cable`, `search`, `job` |
-| **The requested box has the lowest expected time** for the whole remaining search, from where she stands. No order of tests does better, given the weights and times. | `planner`, `optimality`, `job` |
-| **Results are reported as unexplained just when no one break fits them all,** and the report names results that were recorded. | `readings`, `search`, `job` |
+| **Every recorded result counts,** at its own box and as it was read. So does every test of a spare, even if its ends are now unreachable. | `cable`, `job` |
+| **Each result removes exactly the spans that it clears,** which are those on a side that read continuous. If there's one break and the readings are true, its span is never removed, and no conflict is reported. | `readings`, `job` |
+| **An unreachable box is never requested,** for a test, for a spare's test or for a splice. Nor does the search request a box that already has a result. | `cable`, `search`, `job` |
+| **The requested box has the lowest expected time** for the whole remaining search, from where she stands. No order of tests does better on average. Of two boxes that tie, the nearer is requested. | `planner`, `search`, `optimality`, `job` |
+| **The plan uses the cable as it's described:** the weights given above, the walk at her pace, and the time to open and test each box. | `span`, `cable` |
+| **Results are reported as unexplained just when no one break fits them all.** The report names one or two recorded results that are enough to show it. | `readings`, `search`, `job` |
 | **The search ends with exactly the spans that fit the results,** and only once no reachable box could divide them. | `search`, `job` |
-| **A bypass uses only a listed spare with a good test over the whole gap,** and with no failed test inside the gap. A listed spare that passed over the gap and never failed does give a bypass. | `bypass`, `job` |
+| **A bypass uses only a listed spare with a good test over the whole gap,** and with no failed test inside the gap or inside that good test. If there's such a spare, there is a bypass. The answer is "No" just when every listed spare has failed inside the gap, and a spare that has isn't requested again. | `bypass`, `job` |
+| **Recording a result or editing the cable keeps the other results.** A result goes only if it or its box is removed, and removing a box never forgets that a spare failed. She's moved only by recording a result, saying where she is, or removing the box that she's at. | `job`, `job_edits` |
+
+### Where the proofs stop
+
+- They start from the job as it's held, and end at its answers. No claim says what a form passes in, or what a view draws.
+- New job, Undo, Redo and another tab's save each replace the whole job, so the rule about edits doesn't cover them.
+- The expected time is an average by the spans' weights, which are guesses. The walk to each box is rounded down to a second, and its claim reads the same table of paces as the code.
 
 ## What's only tested
 
-- Turning lengths, hazards and timings into weights and seconds, and the rounding of what's shown.
-- That the planner's cost is the average of real searches' times. It's compared with every possible search of small generated cables.
-- The page itself: that the forms record what was entered, and that the words, table, drawing and report show what the rules worked out.
-- Editing, saving, Undo, two tabs at once, fitting a phone, and that nothing panics.
+- The page itself: that the forms record what was entered, and that the words, table, drawing and report show what the rules worked out, with their rounding.
+- That a moved box lands where it's dropped, that changes to boxes, spans and timings take effect, and that each spare that's typed is listed, once.
+- Saving, Undo, fitting a phone, and two tabs at once, even if one missed the other's change.
+- That nothing panics or overflows, which is tried with random presses and with the largest figures that the fields take.
+
+`job_model.tests` also compares the job with a plain model, through generated edits and saves.
+
+## What's checked as it runs
+
+- The limits on lengths, minutes and the number of boxes.
+- That a saved job gives each box its own id, and that its tests name boxes on its cable. If not, the page opens the example. It's proved that no edit makes such a job.
 
 ## Other rules that you'd notice
 
 - A result that's open both ways, or continuous both ways, stops the search, as do two that disagree. It goes on once a result is removed.
 - The gap runs between the nearest places round the fault that can be reached. The cabinet and the button always can be.
 - Two good tests of a spare that meet don't add up to one, since neither passed through the splice between. A good test isn't trusted if the wire also failed inside it.
-- The expected time leaves out fitting the straps, testing spares, the repair and the walk back. Each box in a lane needs its own closure. Of two boxes that tie, the nearer is requested.
-- Results stay with their boxes when the list is reordered. A box is moved or removed together with the span before it, and removing it removes the tests made there.
+- The expected time leaves out fitting the straps, testing spares, the repair and the walk back. Each box in a lane needs its own closure.
+- Results stay with their boxes when the list is reordered. A box is moved or removed together with the span before it, and removing it removes the tests made there. The exception is a spare's failure, which then runs on to the next place outward.
+- If another tab has just removed a box or changed the list of results, a press that named what was there does nothing, and the page catches up. If a saved job has her at a box that has gone, the plan starts from the cabinet.
 - Choosing feet or meters says what the lengths mean, and doesn't convert them.
 - A cable has at most 50 boxes, so that planning stays quick.
 
