@@ -86,3 +86,14 @@ test "looking for unheard changes doesn't undo more than one result that couldn'
   tab.click("Redo")
   expect listed(tab) == ["Box 8 · New hydrant", "Box 7 · Bakery"]
 }
+
+// A browser that's killed puts the :local area back as it was up to a minute before.
+test "a result outlasts a browser that's killed" {
+  tab = open_tab("/")
+  record(tab, "open", "continuous")
+  on_disk = tab.stored(:local, "job")
+  record(tab, "continuous", "open")
+  tab.store(:local, "job", on_disk, is_heard: false)
+  tab.reload()
+  expect listed(tab) == ["Box 8 · New hydrant", "Box 7 · Bakery"]
+}
