@@ -40,9 +40,9 @@ test "a search goes on even if the browser can't save it" {
 test "a saved job whose results name no box isn't trusted" {
   tab = open_tab("/")
   saved = `{"cable":{"boxes":[{"id":4}]},"results":[{"box_id":4,"toward_cabinet":"open","toward_button":"continuous"}]}`
-  tab.store(:local, "job", saved)
+  tab.store(:unsent, "job", saved)
   expect advice(tab) == "The break is between the cabinet and box 1"
-  tab.store(:local, "job", saved.replace(`"box_id":4`, `"box_id":5`))
+  tab.store(:unsent, "job", saved.replace(`"box_id":4`, `"box_id":5`))
   tab.reload()
   expect advice(tab) == "Box 8 · New hydrant"
 }
@@ -50,25 +50,25 @@ test "a saved job whose results name no box isn't trusted" {
 test "a saved job whose spare's test names no box isn't trusted" {
   tab = open_tab("/")
   saved = `{"cable":{"boxes":[{"id":4}]},"spare_results":[{"wire":"Red","from":"cabinet","to":{"box":4},"is_good":false}]}`
-  tab.store(:local, "job", saved)
+  tab.store(:unsent, "job", saved)
   expect tab.is_visible("Failed between the cabinet and box 1")
-  tab.store(:local, "job", saved.replace(`[{"id":4}]`, `[{"id":5}]`))
+  tab.store(:unsent, "job", saved.replace(`[{"id":4}]`, `[{"id":5}]`))
   tab.reload()
   expect advice(tab) == "Box 8 · New hydrant"
 }
 
 test "a saved job that has her at a box that has gone is planned from the cabinet" {
   tab = open_tab("/")
-  tab.store(:local, "job", `{"cable":{"boxes":[{"id":4}]},"standing":{"box":5}}`)
+  tab.store(:unsent, "job", `{"cable":{"boxes":[{"id":4}]},"standing":{"box":5}}`)
   expect advice(tab) == "Box 1" and tab.is_visible("Walk from the cabinet")
 }
 
 test "a saved job in which two boxes share an id isn't trusted" {
   tab = open_tab("/")
   saved = `{"cable":{"boxes":[{"id":4,"is_unreachable":true},{"id":5}]}}`
-  tab.store(:local, "job", saved)
+  tab.store(:unsent, "job", saved)
   expect advice(tab) == "Box 2"
-  tab.store(:local, "job", saved.replace(`"id":5`, `"id":4`))
+  tab.store(:unsent, "job", saved.replace(`"id":5`, `"id":4`))
   tab.reload()
   expect advice(tab) == "Box 8 · New hydrant"
 }

@@ -6,8 +6,13 @@ import ./job { Job }
 
 var history = undo.History<Job>.new(max_steps: 200)
 
+// Earlier versions of the page saved the job here. It's only read, until there's a newer save.
+live saved_earlier = storage.slot("job", example.harbor_road())
+
+// Only the :unsent area keeps the last minute's saves if the browser is killed.
 // If another tab changes the job, undoing here would erase that tab's work.
-live saved = storage.slot("job", example.harbor_road(), on.outside_change: @history.clear())
+live saved =
+  storage.slot("job", @saved_earlier.value, area: :unsent, on.outside_change: @history.clear())
 
 pub live current = @saved.value
 pub live step = @current.step()

@@ -1,7 +1,7 @@
 // A phone freezes a tab that's out of sight. That tab misses what another one saves meanwhile, so
 // its next press is made on a picture of the job that's out of date.
 import json
-import test_tabs { BrowserTab, css, open_tab }
+import test_tabs { BrowserTab, css, open_blank_tab, open_tab }
 import ./job { BoxResult, Job }
 import ./steps { find_the_break, record, record_spare, skip }
 
@@ -10,9 +10,9 @@ with test_tabs
 const beyond_box_2 = BoxResult { box_id: 2, toward_cabinet: :continuous, toward_button: :open }
 
 fn change_unheard(tab: BrowserTab, make_change: fn(edit Job)) {
-  var job = json.decode<Job>(tab.stored(:local, "job") else panic("nothing is saved yet"))
+  var job = json.decode<Job>(tab.stored(:unsent, "job") else panic("nothing is saved yet"))
   make_change(edit job)
-  tab.store(:local, "job", json.encode(job), is_heard: false)
+  tab.store(:unsent, "job", json.encode(job), is_heard: false)
 }
 
 fn listed(tab: BrowserTab) -> List<Text> { tab.texts(css(".results strong")) }
@@ -96,4 +96,15 @@ test "a result outlasts a browser that's killed" {
   tab.store(:local, "job", on_disk, is_heard: false)
   tab.reload()
   expect listed(tab) == ["Box 8 · New hydrant", "Box 7 · Bakery"]
+}
+
+test "a job that an earlier version saved is opened, and carried on" {
+  tab = open_blank_tab()
+  old_save = `{"cable":{"boxes":[{"id":1},{"id":2}]},"results":[{"box_id":1,"toward_cabinet":"continuous","toward_button":"open"}]}`
+  tab.store(:local, "job", old_save)
+  tab.visit("/")
+  expect listed(tab) == ["Box 1"]
+  record(tab, "open", "continuous")
+  tab.reload()
+  expect listed(tab) == ["Box 1", "Box 2"]
 }
