@@ -3,7 +3,7 @@
 import json
 import test_tabs { BrowserTab, css, open_blank_tab, open_tab }
 import ./job { BoxResult, Job }
-import ./steps { find_the_break, record, record_spare, skip }
+import ./steps { find_the_break, record, record_spare, skip, start_job }
 
 with test_tabs
 
@@ -13,6 +13,14 @@ fn change_unheard(tab: BrowserTab, make_change: fn(edit Job)) {
   var job = json.decode<Job>(tab.stored(:unsent, "job") else panic("nothing is saved yet"))
   make_change(edit job)
   tab.store(:unsent, "job", json.encode(job), is_heard: false)
+}
+
+// Takes the steps in another tab, whose save this one doesn't hear of.
+fn steps_unheard(tab: BrowserTab, take_steps: fn(BrowserTab)) {
+  other = open_tab("/", browser: "other")
+  other.store(:unsent, "job", tab.stored(:unsent, "job"))
+  take_steps(other)
+  tab.store(:unsent, "job", other.stored(:unsent, "job"), is_heard: false)
 }
 
 fn listed(tab: BrowserTab) -> List<Text> { tab.texts(css(".results strong")) }
@@ -107,4 +115,20 @@ test "a job that an earlier version saved is opened, and carried on" {
   record(tab, "open", "continuous")
   tab.reload()
   expect listed(tab) == ["Box 1", "Box 2"]
+}
+
+test "a result from the old street isn't recorded in a new job that the tab hadn't heard of" {
+  tab = open_tab("/")
+  steps_unheard(tab, other => start_job(other, 12))
+  record(tab, "open", "continuous")
+  expect listed(tab) == []
+}
+
+test "a reading that's being entered isn't carried into another tab's new job" {
+  (first, second) = (open_tab("/"), open_tab("/"))
+  first.click("Record a test at another box")
+  first.type("Tested at", "Box 2 · Pharmacy")
+  first.click("Toward the cabinet: open")
+  start_job(second, 12)
+  expect first.count(css("[aria-pressed=true]")) == 0
 }
