@@ -132,3 +132,86 @@ test "a reading that's being entered isn't carried into another tab's new job" {
   start_job(second, 12)
   expect first.count(css("[aria-pressed=true]")) == 0
 }
+
+// Each way to edit a job, and the screen that it's made on.
+table Press      | screen: Str {
+  requested_test | "Find the break"
+  other_test     | "Find the break"
+  skip           | "Find the break"
+  walk           | "Find the break"
+  landmark       | "Describe the cable"
+  last_length    | "Describe the cable"
+  hazard         | "Describe the cable"
+  add_box        | "Describe the cable"
+  remove_box     | "Describe the cable"
+  location       | "Describe the cable"
+  timing         | "Describe the cable"
+  spare          | "Describe the cable"
+}
+
+// Does all of a press but its last step.
+fn Press.begin(self, tab: BrowserTab) {
+  tab.click(@screen)
+  if self == :other_test {
+    tab.click("Record a test at another box")
+    tab.type("Tested at", "Box 2 · Pharmacy")
+  }
+
+  match self {
+    :requested_test | :other_test => tab.click("Toward the cabinet: open")
+    :skip => tab.click("It's unreachable")
+    :landmark => tab.type("Landmark of box 2", "Oak tree")
+    :last_length => tab.type("Length before the button", "77")
+    :add_box => tab.type("Landmark of the next box", "Gym")
+    :location => tab.type("Location", "Elm and 3rd")
+    :timing => tab.type("Minutes to test at a box", "9")
+    :spare => tab.type("Spare wires in the cable", "Core 7")
+    :walk | :hazard | :remove_box => {}
+  }
+}
+
+fn Press.finish(self, tab: BrowserTab) {
+  match self {
+    :requested_test | :other_test => {
+      tab.click(css("form:has([aria-pressed=true]) [aria-label='Toward the button: open']"))
+      tab.click(css("form:has([aria-pressed=true]) .primary"))
+    }
+    :skip => tab.click("I can't get there")
+    :walk => tab.type("You are at", "Button")
+    :hazard => tab.click("Flooding before box 2")
+    :remove_box => tab.click("Remove box 2")
+    else => tab.press("enter")
+  }
+}
+
+// The example makes a new job that looks just like the old one.
+fn start_another_job(tab: BrowserTab, is_example: Bool) {
+  tab.click("New job")
+  tab.click(if is_example { "Use the example" } else { "Start" })
+}
+
+test "a press changes the saved job just if that's the one that it was made on" {
+  set_time_limit(120s)
+  (press, missed) = (each(Press.all), each("a result", "a blank job", "the example"))
+  tab = open_tab("/")
+  press.begin(tab)
+  steps_unheard(tab, other => match missed {
+    "a result" => record(other, "open", "continuous")
+    else => start_another_job(other, missed == "the example")
+  })
+
+  before = tab.stored(:unsent, "job")
+  press.finish(tab)
+  expect (tab.stored(:unsent, "job") != before) == (missed == "a result")
+}
+
+test "nothing that's half entered is left on the screen when another tab starts a job" {
+  set_time_limit(120s)
+  press = each(Press.all)
+  (first, second) = (open_tab("/"), open_tab("/"))
+  press.begin(first)
+  start_another_job(second, each(false, true))
+  second.reload()
+  second.click(press.screen)
+  expect first.screen() == second.screen()
+}
