@@ -68,7 +68,7 @@ These are proved of the job's own functions, which are the ones that the page ca
 - Two good tests of a spare that meet don't add up to one, since neither passed through the splice between. A good test isn't trusted if the wire also failed inside it.
 - The expected time leaves out fitting the straps, testing spares, the repair and the walk back. Each box in a lane needs its own closure.
 - Results stay with their boxes when the list is reordered. A box is moved or removed together with the span before it, and removing it removes the tests made there. The exception is a spare's failure, which then runs on to the next place outward.
-- If another tab has just removed a box or changed the list of results, a press that named what was there does nothing, and the page catches up. If a saved job has her at a box that has gone, the plan starts from the cabinet.
+- If another tab has just removed a box or changed the list of results, a press that named what was there does nothing, and the page says so and catches up. That goes for every press if the other tab has started a new job, which also clears whatever is half entered. If a saved job has her at a box that has gone, the plan starts from the cabinet.
 - Choosing feet or meters says what the lengths mean, and doesn't convert them.
 - A cable has at most 50 boxes, so that planning stays quick.
 

@@ -23,7 +23,8 @@ view Page() {
     <main>
       <JobBar/>
       <Street job={session.current} step={session.step}/>
-      <tabs.Panel id="screens">
+      // The key keeps what's half entered for one job from being carried into the next.
+      <tabs.Panel id="screens" key={session.current.id}>
         match @screen {
           :cable => <CableScreen job={session.current} on.done={show_advice()}/>
           :search => <SearchScreen job={session.current} step={session.step}/>

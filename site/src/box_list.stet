@@ -136,7 +136,7 @@ fn change_span(end: Place, make_change: pure fn(edit Span)) {
 }
 
 fn remove_box(id: Int, number: Size) {
-  session.change(it => it.remove_box(id))
+  if not session.change(it => it.remove_box(id)) { return }
   toasts.show(
     "Removed box {number}, with the span before it and any tests made there. A spare's failure still counts."
   )

@@ -19,6 +19,8 @@ pub data SpareResult is Json { wire: Text, from: Place, to: Place, is_good: Bool
 
 // A handler can only edit the readonly fields through the methods in job_edits.
 pub type Job {
+  // Two jobs can look alike, and their boxes have the same ids. This is what tells them apart.
+  pub readonly id: Text = "",
   pub title: Text = "",
   pub readonly cable: Cable = Cable([], Span {}, :meters),
   pub readonly spares: List<Text> = [],
@@ -30,6 +32,7 @@ pub type Job {
   claim every taken in @spare_results { @cable.has(taken.from) and @cable.has(taken.to) }
 
   // These cover edits that are added later too. Each exception claims just what it changes.
+  claim every method { @id == old @id }
   claim every method except [record, remove_result, remove_box] { @results == old @results }
   claim every method except [record_spare, remove_spare_result, remove_box] {
     @spare_results == old @spare_results
@@ -54,6 +57,8 @@ pub fn Job.blank(title: Str, box_count: Size, length: Length, unit: Unit) -> Job
   boxes = List.filled_by(box_count, index => RoadBox { id: index + 1, span })
   Job { title: title.trim(), cable: Cable(boxes, span, unit) }
 }
+
+pub fn Job.with_id(self, id: Str) -> Job { Job { ..self, id } }
 
 // A saved job may have her at a box that has gone. That's no reason to refuse its results.
 pub fn Job.standing_point(self) -> Size {

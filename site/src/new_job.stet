@@ -24,7 +24,7 @@ pub view NewJobDialog(on.start, on.close) {
   }
 
   fn open(job: Job) {
-    session.change(it => it = job)
+    session.start(job)
     on.start()
   }
 

@@ -20,6 +20,9 @@ fn record(measured: BoxResult) {
 }
 
 pub view OtherTestDialog(cable: Cable) {
+  // The view starts over with each job, but these vars don't.
+  task start_closed { @is_open = false }
+
   if not @is_open { return }
   <dialog.Dialog aria-labelledby="other-test" on.close={@is_open = false}>
     <div class="stack">

@@ -1,6 +1,8 @@
 // The job that's open. It's saved at each change, since a phone may drop the page at any time.
+import page
 import storage
 import extra/undo
+import widgets/toasts
 import ./example
 import ./job { Job }
 
@@ -19,9 +21,33 @@ pub live step = @current.step()
 pub live can_undo = @history.can_undo()
 pub live can_redo = @history.can_redo()
 
-// Every change goes through here, so every change can be undone.
-pub fn change(make_change: pure fn(edit Job)) {
+pub fn start(job: Job) {
+  id = page.uuid()
   @saved.read_again()
+  save(it => it = job.with_id(id))
+}
+
+// Edits the job that's shown, along with whatever another tab has done to it meanwhile. If that tab
+// has started another job, the edit wasn't meant for it. Returns whether anything changed.
+pub fn change(make_change: pure fn(edit Job)) -> ignorable Bool {
+  shown = copy @saved.value
+  @saved.read_again()
+  latest = copy @saved.value
+  if latest.id == shown.id { save(make_change) }
+  has_changed = @saved.value != latest
+  if latest != shown and not has_changed {
+    toasts.show(
+      "That did nothing, because another tab had changed the job.",
+      kind: :warning,
+      duration: 0s,
+    )
+  }
+
+  has_changed
+}
+
+// Every change goes through here, so every change can be undone.
+fn save(make_change: pure fn(edit Job)) {
   var changed = copy @saved.value
   @history.change(edit changed, make_change)
   @saved.set(changed)

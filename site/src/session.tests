@@ -8,6 +8,7 @@ import ./steps { find_the_break, record, record_spare, skip, start_job }
 with test_tabs
 
 const beyond_box_2 = BoxResult { box_id: 2, toward_cabinet: :continuous, toward_button: :open }
+const refusal = "That did nothing, because another tab had changed the job."
 
 fn change_unheard(tab: BrowserTab, make_change: fn(edit Job)) {
   var job = json.decode<Job>(tab.stored(:unsent, "job") else panic("nothing is saved yet"))
@@ -66,6 +67,7 @@ test "a spare's test to a box that has gone isn't recorded" {
   change_unheard(tab, job => job.remove_box(8))
   record_spare(tab, "Good")
   expect listed(tab) == ["Box 7 · Bakery"]
+  expect tab.is_visible(refusal)
 }
 
 test "arriving at a box that has gone doesn't put her back at the cabinet" {
@@ -154,7 +156,7 @@ fn Press.begin(self, tab: BrowserTab) {
   tab.click(@screen)
   if self == :other_test {
     tab.click("Record a test at another box")
-    tab.type("Tested at", "Box 2 · Pharmacy")
+    tab.type("Tested at", "2")
   }
 
   match self {
@@ -192,26 +194,37 @@ fn start_another_job(tab: BrowserTab, is_example: Bool) {
 
 test "a press changes the saved job just if that's the one that it was made on" {
   set_time_limit(120s)
-  (press, missed) = (each(Press.all), each("a result", "a blank job", "the example"))
-  tab = open_tab("/")
-  press.begin(tab)
-  steps_unheard(tab, other => match missed {
-    "a result" => record(other, "open", "continuous")
-    else => start_another_job(other, missed == "the example")
-  })
+  missed = each("a result", "a blank job", "the example")
+  is_same_job = missed == "a result"
+  (tab, other) = (open_tab("/"), open_tab("/", browser: "other"))
+  if is_same_job {
+    record(other, "open", "continuous")
+  } else {
+    start_another_job(other, missed == "the example")
+  }
 
-  before = tab.stored(:unsent, "job")
-  press.finish(tab)
-  expect (tab.stored(:unsent, "job") != before) == (missed == "a result")
+  others_save = other.stored(:unsent, "job")
+  for press in Press.all {
+    tab.store(:unsent, "job", none)
+    tab.reload()
+    press.begin(tab)
+    tab.store(:unsent, "job", others_save, is_heard: false)
+    press.finish(tab)
+    expect (press, tab.stored(:unsent, "job") != others_save) == (press, is_same_job)
+    expect tab.is_visible(refusal) == not is_same_job
+    expect tab.has_text(css("body"), "Removed box 2") == (press == :remove_box and is_same_job)
+  }
 }
 
 test "nothing that's half entered is left on the screen when another tab starts a job" {
   set_time_limit(120s)
-  press = each(Press.all)
+  is_example = each(false, true)
   (first, second) = (open_tab("/"), open_tab("/"))
-  press.begin(first)
-  start_another_job(second, each(false, true))
-  second.reload()
-  second.click(press.screen)
-  expect first.screen() == second.screen()
+  for press in Press.all {
+    press.begin(first)
+    start_another_job(second, is_example)
+    second.reload()
+    second.click(press.screen)
+    expect first.screen() == second.screen()
+  }
 }
