@@ -3,7 +3,7 @@
 import json
 import test_tabs { BrowserTab, css, open_blank_tab, open_tab }
 import ./job { BoxResult, Job }
-import ./steps { find_the_break, record, record_spare, skip, start_job }
+import ./steps { find_the_break, record, record_at, record_spare, skip, start_job }
 
 with test_tabs
 
@@ -227,4 +227,15 @@ test "nothing that's half entered is left on the screen when another tab starts 
     second.click(press.screen)
     expect first.screen() == second.screen()
   }
+}
+
+test "a result at a box that has gone isn't counted at the one that was added in its place" {
+  tab = open_tab("/")
+  steps_unheard(tab, other => {
+    for label in ["Describe the cable", "Remove box 12", "Add a box"] { other.click(label) }
+  })
+
+  record_at(tab, "Box 12 · School crossing", "open", "continuous")
+  expect listed(tab) == []
+  expect tab.is_visible(refusal)
 }
