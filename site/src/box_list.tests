@@ -1,4 +1,7 @@
+import json
+import random
 import test_tabs { BrowserTab, css, open_tab }
+import ./job { Job }
 import ./steps { advice, chances, find_the_break, record, record_at, record_spare, verdict }
 
 with test_tabs
@@ -88,4 +91,33 @@ test "removing a box doesn't turn a spare that failed into a bypass" {
   tab.click("Find the break")
   expect tab.texts(css(".conditions .badge")) == ["Orange: failed", "Blue: not proven"]
   expect verdict(tab) == "Not known yet. Test Blue between box 7 and box 8."
+}
+
+test "an id only ever means one box, however boxes come and go" {
+  set_time_limit(120s)
+  var picks = random.new(each(1, 2, 3)), landmarks = Map<Int, Text>()
+  tab = open_tab("/")
+  tab.type("You are at", "Button")
+  for turn in 0..30 {
+    tab.click("Describe the cable")
+    box_count = tab.count(css(".pit"))
+    match picks.below(8) {
+      0 if box_count > 0 => tab.click("Remove box {box_count}")
+      1 if box_count > 0 => tab.click("Remove box {picks.below(box_count) + 1}")
+      2 | 3 if tab.is_enabled("Undo") => tab.click("Undo")
+      4 if tab.is_enabled("Redo") => tab.click("Redo")
+      5 => tab.reload()
+      else => {
+        tab.type("Landmark of the next box", "Pole {turn}")
+        tab.click("Add a box")
+        expect tab.count(css(".pit")) == box_count + 1
+      }
+    }
+
+    saved = json.decode<Job>(tab.stored(:unsent, "job") else panic("nothing is saved"))
+    for box in saved.cable.boxes {
+      first_meant = copy landmarks.get_or_insert(box.id, box.landmark)
+      expect box.landmark == first_meant
+    }
+  }
 }
