@@ -108,7 +108,11 @@ view AddBox(is_full: Bool) {
 
   fn add() {
     typed = replace(edit @landmark, "")
-    session.change(it => it.add_box(typed))
+
+    // Another tab may still show a box that has gone, so an id is never used again. A counter
+    // wouldn't do, since Undo would wind it back.
+    id = Random.below(1 << 52)
+    session.change(it => it.add_box(id, typed))
   }
 
   <form class="add" on.submit={add()}>

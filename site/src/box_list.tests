@@ -56,6 +56,14 @@ test "a removed box takes its result along, and a new box doesn't inherit it" {
   expect tab.value("You are at") == "11"
 }
 
+test "a box that's added can be tested" {
+  tab = open_tab("/")
+  for label in ["Describe the cable", "Add a box", "Find the break"] { tab.click(label) }
+  record_at(tab, "Box 13", "continuous", "open")
+  tab.reload()
+  expect advice(tab) == "The break is between box 13 and the button"
+}
+
 test "a box that's moved into the faulty span is tested next" {
   tab = open_tab("/")
   find_the_break(tab)

@@ -115,12 +115,12 @@ pub fn Cable.distance(self, from: Size, to: Size) -> Int {
 }
 
 // Adds a box just before the button, unless the cable is full.
-pub fn Cable.add_box(edit self, landmark: Str) {
+pub fn Cable.add_box(edit self, id: Int, landmark: Str) {
+  require @boxes.all(box => box.id != id)
   claim @boxes.size == min((old @boxes).size + 1, max_boxes)
   claim every index, box in old @boxes { @boxes[index] == box }
 
   if @boxes.size == max_boxes { return }
-  id = (@boxes.map(box => box.id).max() else 0) + 1
   @boxes.push(RoadBox { id, landmark: landmark.trim() })
 }
 

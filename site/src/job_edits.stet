@@ -67,7 +67,7 @@ pub fn Job.set_unreachable(edit self, box_id: Int, is_unreachable: Bool) {
   @cable.change_box(box_id, box => box.is_unreachable = is_unreachable)
 }
 
-pub fn Job.add_box(edit self, landmark: Str) { @cable.add_box(landmark) }
+pub fn Job.add_box(edit self, box_id: Int, landmark: Str) { @cable.add_box(box_id, landmark) }
 
 pub fn Job.move_box(edit self, move: Move<Int>) { @cable.move_box(move) }
 
@@ -85,7 +85,7 @@ pub fn Job.change_timings(edit self, make_change: pure fn(edit Timings)) {
 
 pub fn Job.set_unit(edit self, unit: Unit) { @cable.unit = unit }
 
-// No test can go on naming the box, or a later box that got its id would inherit it.
+// No test can go on naming the box, since it would have no place on the cable.
 pub fn Job.remove_box(edit self, box_id: Int) {
   spec gone = Place.box(box_id)
   claim @cable.boxes == (old @cable.boxes).filter(box => box.id != box_id)

@@ -124,8 +124,9 @@ fn make(change: Edit, broken: u8, edit job: Job, edit book: Notebook) {
       job.stand_at(book.standing)
     }
     :add_box => {
-      job.add_box("")
-      book.ids.push(job.cable.boxes[book.ids.size].id)
+      id = (book.ids.max() else 0) + 1
+      job.add_box(id, "")
+      book.ids.push(id)
     }
     :move_box(box, to) => {
       id = book.id(box) else return
