@@ -239,3 +239,14 @@ test "a result at a box that has gone isn't counted at the one that was added in
   expect listed(tab) == []
   expect tab.is_visible(refusal)
 }
+
+test "adding a spare doesn't undo what another tab did to the list" {
+  tab = open_tab("/")
+  find_the_break(tab)
+  record_spare(tab, "Good")
+  change_unheard(tab, job => job.set_spares(["Blue", "Red"]))
+  tab.type("Spare wires in the cable", "Core 7")
+  tab.press("enter")
+  expect tab.texts(css(".conditions .badge")).sorted()
+    == ["Blue: not proven", "Core 7: not proven", "Red: not proven"]
+}
