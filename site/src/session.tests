@@ -3,6 +3,7 @@
 import json
 import test_tabs { BrowserTab, css, open_blank_tab, open_tab }
 import ./job { BoxResult, Job }
+import ./span { Span }
 import ./steps { find_the_break, record, record_at, record_spare, skip, start_job }
 
 with test_tabs
@@ -249,4 +250,37 @@ test "adding a spare doesn't undo what another tab did to the list" {
   tab.press("enter")
   expect tab.texts(css(".conditions .badge")).sorted()
     == ["Blue: not proven", "Core 7: not proven", "Red: not proven"]
+}
+
+// The example with something changed beside each press's target. Box 8 is still requested.
+fn edited_all_over() -> Job {
+  var job = example.harbor_road()
+  job.title = "Harbor Road"
+  job.record(beyond_box_2)
+  job.stand_at(:box(8))
+  job.set_unreachable(1, true)
+  job.set_spares(["Blue", "Red"])
+  job.change_box(2, box => box.span = Span { length: 44, hazards: [:digging] })
+  job.change_last_span(span => span.set_hazard(:flooding, true))
+  job.change_timings(timings => timings.closing_lane = 30)
+  job
+}
+
+test "a press has the same outcome whether or not the tab had heard of another's edits" {
+  set_time_limit(120s)
+  (press, tab) = (each(Press.all), open_tab("/"))
+  var outcomes = List<Text>()
+  for is_heard in [true, false] {
+    tab.store(:unsent, "job", none)
+    tab.store(:unsent, "job", json.encode(edited_all_over()), is_heard: is_heard)
+    press.begin(tab)
+    press.finish(tab)
+    tab.reload()
+    tab.click("Describe the cable")
+    described = tab.screen()
+    tab.click("Find the break")
+    outcomes.push(described + tab.screen())
+  }
+
+  expect outcomes[0] == outcomes[1]
 }
