@@ -38,7 +38,7 @@ pub type Job {
     @spare_results == old @spare_results
   }
   claim every method except [record, stand_at, remove_box] { @standing == old @standing }
-  claim every method except [set_spares] { @spares == old @spares }
+  claim every method except [set_spares, change_spares] { @spares == old @spares }
 
   // No edit leaves her at a box that has gone.
   claim every method {

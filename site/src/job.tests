@@ -98,3 +98,9 @@ test "every spare of a large cable is listed, in order" {
   job.set_spares(names)
   expect job.spares == names
 }
+
+test "a spare whose name is corrected keeps its place in the list" {
+  var job = harbor_road()
+  job.change_spares(["Orange", "Blue"], ["Amber", "Blue"])
+  expect job.spares == ["Amber", "Blue"]
+}

@@ -156,3 +156,13 @@ pub fn Job.set_spares(edit self, names: [Text]) {
     if not wire.is_empty() and not @spares.has(wire) { @spares.push(wire) }
   }
 }
+
+// Makes just the additions and removals that turned the list that was shown into the chosen one.
+pub fn Job.change_spares(edit self, shown: [Text], chosen: [Text]) {
+  var names = @spares.filter(it => chosen.has(it) or not shown.has(it))
+  for index, name in chosen {
+    if not shown.has(name) { names.insert(min(index, names.size), name) }
+  }
+
+  @set_spares(names)
+}

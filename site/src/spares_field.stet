@@ -21,7 +21,7 @@ pub view SparesField(spares: [Text]) {
       options={usual_colors.filter(it => text_search.contains(it, @typed)).map(it => option(it))}
       allows_custom={true}
       on.search={@typed = value}
-      on.change={session.change(it => it.set_spares(value.map(chosen => chosen.value)))}
+      on.change={session.change(it => it.change_spares(spares, value.map(chosen => chosen.value)))}
     />
   </div>
 }
