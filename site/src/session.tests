@@ -284,3 +284,11 @@ test "a press has the same outcome whether or not the tab had heard of another's
 
   expect outcomes[0] == outcomes[1]
 }
+
+test "a spare's failure counts, though another tab has respelled its name" {
+  tab = open_tab("/")
+  find_the_break(tab)
+  change_unheard(tab, job => job.set_spares(["ORANGE", "Blue"]))
+  record_spare(tab, "Failed")
+  expect tab.texts(css(".conditions .badge")) == ["ORANGE: failed", "Blue: not proven"]
+}
