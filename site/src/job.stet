@@ -40,12 +40,33 @@ pub type Job {
   claim every method except [record, stand_at, remove_box] { @standing == old @standing }
   claim every method except [set_spares, change_spares] { @spares == old @spares }
 
+  // The rules compare wires by their text, so a second spelling would hide a wire's failure.
+  claim every method {
+    if are_spelled_one_way(old @spares, old @spare_results) {
+      are_spelled_one_way(@spares, @spare_results)
+    }
+  }
+
   // No edit leaves her at a box that has gone.
   claim every method {
     if (old @cable).has(old @standing) { @cable.has(@standing) }
   }
 
 pub Job is Json
+
+pub spec fn are_spelled_one_way(spares: [Text], tests: [SpareResult]) -> Bool {
+  (every one in spares {
+    every other in spares { is_no_respelling(one, other) }
+  })
+    and every one in tests {
+      (every other in spares { is_no_respelling(one.wire, other) })
+        and every other in tests { is_no_respelling(one.wire, other.wire) }
+    }
+}
+
+spec fn is_no_respelling(one: Str, other: Str) -> Bool {
+  one == other or unicode.name_key(one) != unicode.name_key(other)
+}
 
 pub data Repair { gap: Stretch, bypass: Bypass }
 
