@@ -19,12 +19,23 @@ pub fn Job.record(edit self, measured: BoxResult) {
 pub fn Job.record_spare(edit self, measured: SpareResult) {
   claim @cable == old @cable
   claim if @cable.has(measured.from) and @cable.has(measured.to) {
-    @spare_results == old @spare_results + [measured]
+    @spare_results
+      == old @spare_results + [SpareResult { ..measured, wire: old @spelling_of(measured.wire) }]
   } else {
     self == old self
   }
 
-  if @cable.has(measured.from) and @cable.has(measured.to) { @spare_results.push(measured) }
+  if not (@cable.has(measured.from) and @cable.has(measured.to)) { return }
+  wire = @spelling_of(measured.wire)
+  @spare_results.push(SpareResult { ..measured, wire })
+}
+
+// The name as the job already has it, if it does.
+fn Job.spelling_of(self, wire: Str) -> Text {
+  claim unicode.name_key(result) == unicode.name_key(wire)
+
+  known = @spare_results.map(it => it.wire) + @spares
+  known.first_where(it => unicode.name_key(it) == unicode.name_key(wire)) else wire
 }
 
 pub fn Job.remove_result(edit self, index: Size, shown: BoxResult) {
@@ -152,6 +163,10 @@ pub fn Job.set_spares(edit self, names: [Text]) {
   known = @spare_results.map(it => it.wire) + names.map(name => unicode.trim(name))
   @spares.clear()
   for name in names {
+    invariant every listed in @spares {
+      known.first_where(it => unicode.name_key(it) == unicode.name_key(listed)) == listed
+    }
+
     wire = known.first_where(it => unicode.name_key(it) == unicode.name_key(name)) else continue
     if not wire.is_empty() and not @spares.has(wire) { @spares.push(wire) }
   }
