@@ -74,3 +74,12 @@ test "a bypass is withdrawn when its spare is taken off the list" {
   tab.click("Remove: Blue")
   expect verdict(tab) == "No. Every spare has failed between box 7 and box 8."
 }
+
+test "the spare that she chose is the one that's recorded, though she walked to its other end" {
+  tab = open_tab("/")
+  find_the_break(tab)
+  tab.type("Spare", "Blue")
+  tab.type("You are at", "Box 8 · New hydrant")
+  record_spare(tab, "Good")
+  expect verdict(tab) == "Yes. Blue tested good between box 7 and box 8."
+}
