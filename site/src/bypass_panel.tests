@@ -1,5 +1,7 @@
-import test_tabs { css, open_tab }
-import ./steps { find_the_break, record, record_spare, skip, toggle_unreachable, verdict }
+import test_tabs { BrowserTab, css, open_tab }
+import ./steps {
+  find_the_break, record, record_at, record_spare, remove_box, skip, toggle_unreachable, verdict,
+}
 
 with test_tabs
 
@@ -82,4 +84,57 @@ test "the spare that she chose is the one that's recorded, though she walked to 
   tab.type("You are at", "Box 8 · New hydrant")
   record_spare(tab, "Good")
   expect verdict(tab) == "Yes. Blue tested good between box 7 and box 8."
+}
+
+fn entered(tab: BrowserTab) -> List<Text> {
+  ["Spare", "Outcome", "Tested from", "Tested to"].map(label => tab.value(label))
+}
+
+// Blue failed between boxes 3 and 10, which is not the test that was asked for.
+fn enter_own_test() -> BrowserTab {
+  tab = open_tab("/")
+  find_the_break(tab)
+  toggle_unreachable(tab, 8)
+  tab.type("Spare", "Blue")
+  tab.type("Outcome", "Failed")
+  tab.type("Tested from", "Box 3 · Bus shelter")
+  tab.type("Tested to", "Box 10 · Creek culvert")
+  tab
+}
+
+type Interruption = walk | reopen_box | add_spare | remove_spare | test_box | undo | renumber
+
+test "nothing that happens meanwhile changes a spare's test that she's entering" {
+  (tab, interruption) = (enter_own_test(), each(Interruption.all))
+  match interruption {
+    :walk => tab.type("You are at", "Button")
+    :reopen_box => tab.click("Reachable now: box 8")
+    :add_spare => tab.type("Spare wires in the cable", "Core 7,")
+    :remove_spare => tab.click("Remove: Orange")
+    :test_box => record_at(tab, "Box 2 · Pharmacy", "continuous", "open")
+    :undo => tab.click("Undo")
+    :renumber => remove_box(open_tab("/"), 5)
+  }
+
+  expect entered(tab) == ["Blue", "failed", "3", if interruption == :renumber { "9" } else { "10" }]
+}
+
+test "the whole form starts over if its spare or one of its ends can't be chosen any more" {
+  tab = enter_own_test()
+  match each("spare", "unreachable", "removed") {
+    "spare" => tab.click("Remove: Blue")
+    "unreachable" => toggle_unreachable(open_tab("/"), 3)
+    else => remove_box(open_tab("/"), 10)
+  }
+
+  expect entered(tab) == ["Orange", "", "7", "9"]
+}
+
+test "a form that she hasn't touched follows the test that's asked for" {
+  tab = open_tab("/")
+  find_the_break(tab)
+  toggle_unreachable(tab, 8)
+  tab.click("Remove: Orange")
+  tab.click("Reachable now: box 8")
+  expect entered(tab) == ["Blue", "", "7", "8"]
 }

@@ -44,6 +44,11 @@ pub fn toggle_unreachable(tab: BrowserTab, number: Int) {
   tab.click("Find the break")
 }
 
+pub fn remove_box(tab: BrowserTab, number: Int) {
+  tab.click("Describe the cable")
+  tab.click("Remove box {number}")
+}
+
 pub fn advice(tab: BrowserTab) -> Text { tab.texts(css("#advice")).join("") }
 
 // Each span's label in the drawing, with a dash for one that's drawn as cleared.
