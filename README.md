@@ -66,6 +66,8 @@ These are proved of the job's own functions, which are the ones that the page ca
 - A result that's open both ways, or continuous both ways, stops the search, as do two that disagree. It goes on once a result is removed.
 - The gap runs between the nearest places round the fault that can be reached. The cabinet and the button always can be.
 - Two good tests of a spare that meet don't add up to one, since neither passed through the splice between. A good test isn't trusted if the wire also failed inside it.
+- The form for a spare's test follows what's requested until she changes it. Then it keeps her choices, unless that spare or one of those places goes, which clears the whole form.
+- Spares' names that differ only in case, or in the spaces round them, are one wire. Any other change of name makes a new wire, with no tests.
 - The expected time leaves out fitting the straps, testing spares, the repair and the walk back. Each box in a lane needs its own closure.
 - Results stay with their boxes when the list is reordered. A box is moved or removed together with the span before it, and removing it removes the tests made there. The exception is a spare's failure, which then runs on to the next place outward.
 - If another tab has just removed a box or changed the list of results, a press that named what was there does nothing, and the page says so and catches up. That goes for every press if the other tab has started a new job, which also clears whatever is half entered. If a saved job has her at a box that has gone, the plan starts from the cabinet.

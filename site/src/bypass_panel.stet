@@ -1,5 +1,6 @@
 // Says whether a spare wire can bypass the fault, and asks for the tests that would settle it.
 import ./bypass { Condition, condition }
+import ./cable { Place }
 import ./job { Job, Repair, SpareResult }
 import ./session
 import ./spares_field { SparesField }
@@ -22,10 +23,9 @@ pub view BypassPanel(job: Job, fault: Stretch) {
     </div>
     match @repair.bypass {
       :test_spare(wire) | :use_spare(wire) => {
-        // The form holds point numbers, so it has to start over whenever the job changes.
         <details open={@repair.bypass is :test_spare(_)}>
           <summary>"Record a spare's test"</summary>
-          <SpareForm key={job} job={job} suggested={wire} gap={@repair.gap}/>
+          <SpareForm job={job} suggested={wire} gap={@repair.gap}/>
         </details>
       }
       :impossible => {}
@@ -69,20 +69,33 @@ view ConditionBadge(wire: Str, found: Condition) {
 
 type Outcome = good | failed
 
+// The ends are places, so that they mean the same if the boxes are renumbered.
+data Entry { wire: Text, from: Place, to: Place, outcome: Outcome? = none }
+
+fn Entry.can_be_chosen(self, job: Job) -> Bool {
+  job.spares.has(@wire)
+    and [@from, @to].all(
+      end => job.cable.point_of(end) is some(point) and not job.cable.is_unreachable(point)
+    )
+}
+
 view SpareForm(job: Job, suggested: Str, gap: Stretch) {
-  var wire: Text = suggested
-  var from = gap.from
-  var to = gap.to
-  var outcome: Outcome? = none
+  // The form follows the suggestion only until she changes it. After that, following it would
+  // record her outcome for a wire or a stretch that she didn't test.
+  var own: Entry? = none
+  live entry = if @own is some(own) and own.can_be_chosen(job) {
+    own
+  } else {
+    Entry { wire: suggested, from: job.cable.place_at(gap.from), to: job.cable.place_at(gap.to) }
+  }
+
+  live from = job.cable.point_of(@entry.from) else panic("an entry's ends are on the cable")
+  live to = job.cable.point_of(@entry.to) else panic("an entry's ends are on the cable")
 
   fn record() {
-    measured = SpareResult {
-      wire: @wire,
-      from: job.cable.place_at(@from),
-      to: job.cable.place_at(@to),
-      is_good: (@outcome else return) == :good,
-    }
-
+    is_good = (@entry.outcome else return) == :good
+    measured = SpareResult { wire: @entry.wire, from: @entry.from, to: @entry.to, is_good }
+    @own = none
     session.change(it => it.record_spare(measured))
     Window.focus("bypass")
   }
@@ -90,22 +103,34 @@ view SpareForm(job: Job, suggested: Str, gap: Stretch) {
   <form on.submit={record()}>
     <label>
       "Spare"
-      <select value={edit @wire}>
+      <select value={@entry.wire} on.change={@own = Entry { ..@entry, wire: value }}>
         for spare in job.spares { <option value={spare}>{spare}</option> }
       </select>
     </label>
     <label>
       "Outcome"
-      <select value={edit @outcome}>
+      <select value={@entry.outcome} on.change={@own = Entry { ..@entry, outcome: value }}>
         <option value="">"Choose one"</option>
         <option value="good">"Good"</option>
         <option value="failed">"Failed"</option>
       </select>
     </label>
-    <EndField label="Tested from" job={job} point={edit @from}/>
-    <EndField label="Tested to" job={job} point={edit @to}/>
+    <EndField
+      label="Tested from"
+      job={job}
+      point={@from}
+      on.change={@own = Entry { ..@entry, from: value }}
+    />
+    <EndField
+      label="Tested to"
+      job={job}
+      point={@to}
+      on.change={@own = Entry { ..@entry, to: value }}
+    />
     <div class="row">
-      <button class="primary" disabled={@outcome is none or @from == @to}>"Record spare"</button>
+      <button class="primary" disabled={@entry.outcome is none or @from == @to}>
+        "Record spare"
+      </button>
       if @from == @to {
         <small class="danger">"Choose two different places."</small>
       } else if min(@from, @to) > gap.from or max(@from, @to) < gap.to {
@@ -115,10 +140,10 @@ view SpareForm(job: Job, suggested: Str, gap: Stretch) {
   </form>
 }
 
-view EndField(label: Str, job: Job, edit point: Size) {
+view EndField(label: Str, job: Job, point: Size, on.change: Place) {
   <label>
     {label}
-    <select value={edit @point}>
+    <select value={point} on.change={on.change(job.cable.place_at(value))}>
       for choice in 0..=job.cable.span_count() if not job.cable.is_unreachable(choice) {
         <option value="{choice}">{words.title(job.cable, choice)}</option>
       }
