@@ -4,7 +4,7 @@ import json
 import test_tabs { BrowserTab, css, open_blank_tab, open_tab }
 import ./job { BoxResult, Job }
 import ./span { Span }
-import ./steps { find_the_break, record, record_at, record_spare, skip, start_job }
+import ./steps { advice, find_the_break, record, record_at, record_spare, skip, start_job }
 
 with test_tabs
 
@@ -291,4 +291,12 @@ test "a spare's failure counts, though another tab has respelled its name" {
   change_unheard(tab, job => job.set_spares(["ORANGE", "Blue"]))
   record_spare(tab, "Failed")
   expect tab.texts(css(".conditions .badge")) == ["ORANGE: failed", "Blue: not proven"]
+}
+
+test "a tab that's shown again doesn't request a box that was marked unreachable meanwhile" {
+  tab = open_tab("/")
+  tab.hide()
+  steps_unheard(tab, other => skip(other))
+  tab.show()
+  expect advice(tab) == "Box 7 · Bakery"
 }
