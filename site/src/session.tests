@@ -300,3 +300,16 @@ test "a tab that's shown again doesn't request a box that was marked unreachable
   tab.show()
   expect advice(tab) == "Box 7 · Bakery"
 }
+
+test "a tab that's shown again has just what a reload would give" {
+  (tab, screen) = (open_tab("/"), each("Find the break", "Describe the cable"))
+  tab.click(screen)
+  for missed in [edited_all_over(), Job.blank("Elm", 3, 40, :feet).with_id("another")] {
+    tab.hide()
+    tab.store(:unsent, "job", json.encode(missed), is_heard: false)
+    tab.show()
+    fresh = open_tab("/")
+    fresh.click(screen)
+    expect tab.screen() == fresh.screen()
+  }
+}
