@@ -21,6 +21,14 @@ pub live step = @current.step()
 pub live can_undo = @history.can_undo()
 pub live can_redo = @history.can_redo()
 
+// A phone freezes a tab that's out of sight, and it then misses what other tabs save.
+task catch_up {
+  loop {
+    await Window.wait_for(["visibilitychange"])
+    @saved.read_again()
+  }
+}
+
 pub fn start(job: Job) {
   id = page.uuid()
   @saved.read_again()
@@ -53,7 +61,7 @@ fn save(make_change: pure fn(edit Job)) {
   @saved.set(changed)
 }
 
-// A tab that was frozen hasn't heard of another's changes, so these look for them first.
+// These look for another tab's changes first, since those clear the history.
 pub fn undo_change() {
   @saved.read_again()
   var changed = copy @saved.value
