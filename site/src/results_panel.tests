@@ -1,5 +1,5 @@
 import test_tabs { css, open_tab }
-import ./steps { advice, chances, record, record_at, skip, start_job }
+import ./steps { advice, chances, record, record_at, skip, start_job, toggle_unreachable }
 
 with test_tabs
 
@@ -55,4 +55,13 @@ test "a result at each of a dozen boxes is kept, counted, listed and reported" {
   tab.click("Copy a report")
   lines = boxes.map(box => "- {box}: Continuous to the cabinet, open to the button")
   expect tab.copied() is some(copied) and copied.ends_with(lines.join("\n"))
+}
+
+test "the dialog stops asking for a reading at a box that becomes unreachable" {
+  tab = open_tab("/")
+  tab.click("Record a test at another box")
+  tab.type("Tested at", "Box 2 · Pharmacy")
+  expect tab.count(css("dialog form")) == 1
+  toggle_unreachable(open_tab("/"), 2)
+  expect tab.count(css("dialog form")) == 0
 }
