@@ -1,5 +1,7 @@
 import test_tabs { css, open_tab }
-import ./steps { advice, chances, record, record_at, skip, start_job, toggle_unreachable }
+import ./steps {
+  advice, chances, record, record_at, remove_box, skip, start_job, toggle_unreachable,
+}
 
 with test_tabs
 
@@ -57,11 +59,14 @@ test "a result at each of a dozen boxes is kept, counted, listed and reported" {
   expect tab.copied() is some(copied) and copied.ends_with(lines.join("\n"))
 }
 
-test "the dialog stops asking for a reading at a box that becomes unreachable" {
+test "the dialog asks for a reading just while the chosen box can be tested" {
+  lost = each(1, 2, 3)
   tab = open_tab("/")
   tab.click("Record a test at another box")
   tab.type("Tested at", "Box 2 · Pharmacy")
   expect tab.count(css("dialog form")) == 1
-  toggle_unreachable(open_tab("/"), 2)
-  expect tab.count(css("dialog form")) == 0
+  other = open_tab("/")
+  if each(false, true) { remove_box(other, lost) } else { toggle_unreachable(other, lost) }
+  expect (tab.value("Tested at"), tab.count(css("dialog form")))
+    == if lost == 2 { ("", 0) } else { ("2", 1) }
 }
