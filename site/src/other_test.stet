@@ -20,7 +20,10 @@ fn record(measured: BoxResult) {
 }
 
 pub view OtherTestDialog(cable: Cable) {
-  // The view starts over with each job, but these vars don't.
+  // Another tab may remove the chosen box, or mark it unreachable.
+  live testable_id: Int? = if cable.boxes.any(box => box.id == @chosen_id and not box.is_unreachable) { @chosen_id } else { none }
+
+  // The view starts over with each job, but the file's vars don't.
   task start_closed { @is_open = false }
 
   if not @is_open { return }
@@ -29,14 +32,14 @@ pub view OtherTestDialog(cable: Cable) {
       <h2 id="other-test">"Record a test"</h2>
       <label>
         "Tested at"
-        <select value={edit @chosen_id}>
+        <select value={@testable_id} on.change={@chosen_id = value}>
           <option value="">"Choose a box"</option>
           for index, box in cable.boxes if not box.is_unreachable {
             <option value="{box.id}">{words.title(cable, index + 1)}</option>
           }
         </select>
       </label>
-      if @chosen_id is some(box_id) {
+      if @testable_id is some(box_id) {
         <ReadingForm key={box_id} box_id={box_id} on.record={record(value)}><Cancel/></ReadingForm>
       } else {
         <div class="row"><Cancel/></div>
