@@ -73,6 +73,15 @@ test "a saved job in which two boxes share an id isn't trusted" {
   expect advice(tab) == "Box 8 · New hydrant"
 }
 
+const unreadable_notice = "The saved job couldn't be read, so this isn't your latest work."
+
+test "she's told if her saved job can't be read" {
+  tab = open_tab("/")
+  tab.store(:unsent, "job", `{"title":"Elm and 3rd","cable":`)
+  tab.reload()
+  expect tab.is_visible(unreadable_notice)
+}
+
 test "a double click removes one result or one box, and not two" {
   tab = open_tab("/")
   find_the_break(tab)
