@@ -82,6 +82,29 @@ test "she's told if her saved job can't be read" {
   expect tab.is_visible(unreadable_notice)
 }
 
+test "the notice shows just while the latest save can't be read, wherever it's kept" {
+  set_time_limit(120s)
+  good = `{"title":"Elm"}`
+  saves: List<Text?> = [
+    none,
+    good,
+    "[",
+    `{"cable":{"last_span":{"length":0}}}`,
+    `{"cable":{"boxes":[{"id":1},{"id":1}]}}`,
+  ]
+  tab = open_tab("/")
+  for earlier in saves {
+    for latest in saves {
+      tab.store(:local, "job", earlier)
+      tab.store(:unsent, "job", latest)
+      expect tab.is_visible(unreadable_notice) == ((latest else earlier else good) != good)
+    }
+  }
+
+  tab.type("You are at", "Button")
+  expect not tab.is_visible(unreadable_notice)
+}
+
 test "a double click removes one result or one box, and not two" {
   tab = open_tab("/")
   find_the_break(tab)
