@@ -59,7 +59,7 @@ These are proved of the job's own functions, which are the ones that the page ca
 ## What's checked as it runs
 
 - The limits on lengths, minutes and the number of boxes.
-- That a saved job gives each box its own id, and that its tests name boxes on its cable. If not, the page opens the example. It's proved that no edit makes such a job.
+- That a saved job gives each box its own id, and that its tests name boxes on its cable. If not, the page says that it can't be read, and opens the example, or the job that an earlier version of the page saved. It's proved that no edit makes such a job.
 
 ## Other rules that you'd notice
 

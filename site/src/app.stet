@@ -21,6 +21,11 @@ view Page() {
   <div class="page" id="top">
     <Masthead/>
     <main>
+      if session.is_unreadable {
+        <p class="alert warning" role="alert">
+          "The saved job couldn't be read, so this isn't your latest work."
+        </p>
+      }
       <JobBar/>
       <Street job={session.current} step={session.step}/>
       // The key keeps what's half entered for one job from being carried into the next.

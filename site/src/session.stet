@@ -18,6 +18,10 @@ live saved =
 
 pub live current = @saved.value
 pub live step = @current.step()
+
+pub live is_unreadable =
+  @saved.is_unreadable or (@saved.found is none and @saved_earlier.is_unreadable)
+
 pub live can_undo = @history.can_undo()
 pub live can_redo = @history.can_redo()
 
