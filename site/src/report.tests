@@ -1,5 +1,5 @@
 import test_tabs { open_tab }
-import ./steps { find_the_break, record, record_at, record_spare, skip }
+import ./steps { find_the_break, record, record_at, record_spare, skip, start_job }
 
 with test_tabs
 
@@ -47,5 +47,22 @@ test "the report of a conflict says what it is, and still has a spare's failure"
     - Box 7 · Bakery: Continuous to the cabinet, open to the button
     - Box 2 · Pharmacy: Open to the cabinet, continuous to the button
     - Spare Orange: Failed between box 7 and box 8
+    """
+}
+
+test "a job that's finished with no box to test has a report too" {
+  tab = open_tab("/")
+  start_job(tab, 1)
+  skip(tab)
+  tab.type("Spare wires in the cable", "Core 7,")
+  record_spare(tab, "Good")
+  tab.click("Copy a report")
+  expect tab.copied() == """
+    Cable fault
+    Any break is between the cabinet and the button.
+    Cabinet → Button, 80 m of cable.
+    Bypass: Yes. Core 7 tested good between the cabinet and the button.
+    - Spare Core 7: Good between the cabinet and the button
+    - Box 1: Unreachable
     """
 }
