@@ -1,5 +1,5 @@
 import test_tabs { open_tab }
-import ./steps { find_the_break, record, record_at, record_spare, skip, start_job }
+import ./steps { advice, find_the_break, record, record_at, record_spare, skip, start_job }
 
 with test_tabs
 
@@ -65,4 +65,18 @@ test "a job that's finished with no box to test has a report too" {
     - Spare Core 7: Good between the cabinet and the button
     - Box 1: Unreachable
     """
+}
+
+test "whatever the page advises, a report can be copied that says the same" {
+  tab = open_tab("/")
+  start_job(tab, each(1, 2))
+  match each("nothing", "a skip", "a result", "a conflict") {
+    "a skip" => skip(tab)
+    "a result" => record(tab, "continuous", "open")
+    "a conflict" => record(tab, "open", "open")
+    else => {}
+  }
+
+  tab.click("Copy a report")
+  expect tab.copied() is some(copied) and copied.contains(advice(tab))
 }
