@@ -39,11 +39,9 @@ pub view ResultsPanel(job: Job) {
     if job.cable.boxes.any(box => not box.is_unreachable) {
       <button on.click={other_test.ask(none)}>"Record a test at another box"</button>
     }
-    if not @taken.is_empty() {
-      <button class="ghost" on.click={copy_report()}>
-        <Icon name={icons.copy_icon}/>"Copy a report"
-      </button>
-    }
+    <button class="ghost" on.click={copy_report()}>
+      <Icon name={icons.copy_icon}/>"Copy a report"
+    </button>
   </section>
 }
 
