@@ -76,6 +76,13 @@ test "results that disagree are flagged at their own boxes" {
   expect is_at_box(tab, tab.bounding_box(css(".doubt", text: "→")).x, 8)
 }
 
+test "two results that disagree at one box are flagged as pointing both ways" {
+  tab = open_tab("/")
+  record(tab, "open", "continuous")
+  record_at(tab, "Box 8 · New hydrant", "continuous", "open")
+  expect tab.texts(css(".doubt")) == ["←→"]
+}
+
 test "just the boxes that are slow to open have a sign above them" {
   tab = open_tab("/")
   expect tab.texts(css(".point:has(.obstacle svg) .pit")) == ["4", "6", "9"]
