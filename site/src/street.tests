@@ -83,6 +83,17 @@ test "two results that disagree at one box are flagged as pointing both ways" {
   expect tab.texts(css(".doubt")) == ["←→"]
 }
 
+test "no flag covers the arrow on another, however close their boxes are" {
+  tab = open_tab("/")
+  tab.resize(340, 700)
+  record(tab, "open", "continuous")
+  record_at(tab, each("8", "9", "10"), "continuous", "open")
+  expect tab.texts(css(".flag")).join("") == "←→"
+  if tab.bounding_boxes(css(".flag")) is [under, over] {
+    expect over.x > under.x + under.width / 2.0
+  }
+}
+
 test "just the boxes that are slow to open have a sign above them" {
   tab = open_tab("/")
   expect tab.texts(css(".point:has(.obstacle svg) .pit")) == ["4", "6", "9"]
