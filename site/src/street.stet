@@ -147,6 +147,9 @@ view Advice(job: Job, step: Step) {
     :unexplained(:open_both_ways(box) | :continuous_both_ways(box)) => {
       <Flag class="doubt" label="?" at={across(box, count)}/>
     }
+    :unexplained(:disagreement(before, beyond)) if before == beyond => {
+      <Flag class="doubt" label="←→" at={across(before, count)}/>
+    }
     :unexplained(:disagreement(before, beyond)) => {
       <Flag class="doubt" label="←" at={across(before, count)}/>
       <Flag class="doubt" label="→" at={across(beyond, count)}/>
