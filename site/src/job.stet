@@ -40,6 +40,20 @@ pub type Job {
   claim every method except [record, stand_at, remove_box] { @standing == old @standing }
   claim every method except [set_spares, change_spares] { @spares == old @spares }
 
+  // Which spans a result clears depends on where its box is in the list.
+  claim every method except [add_box, move_box, remove_box] {
+    @cable.boxes.map(box => box.id) == (old @cable.boxes).map(box => box.id)
+  }
+
+  // The harm would be for some other edit to lift the mark, and so have the box requested.
+  claim every method except [set_unreachable] {
+    every was in old @cable.boxes {
+      every box in @cable.boxes {
+        if box.id == was.id { box.is_unreachable == was.is_unreachable }
+      }
+    }
+  }
+
   // The rules compare wires by their text, so a second spelling would hide a wire's failure.
   claim every method {
     if are_spelled_one_way(old @spares, old @spare_results) {

@@ -78,7 +78,11 @@ pub fn Job.set_unreachable(edit self, box_id: Int, is_unreachable: Bool) {
   @cable.change_box(box_id, box => box.is_unreachable = is_unreachable)
 }
 
-pub fn Job.add_box(edit self, box_id: Int, landmark: Str) { @cable.add_box(box_id, landmark) }
+pub fn Job.add_box(edit self, box_id: Int, landmark: Str) {
+  claim every index, box in old @cable.boxes { @cable.boxes[index] == box }
+
+  @cable.add_box(box_id, landmark)
+}
 
 pub fn Job.move_box(edit self, move: Move<Int>) { @cable.move_box(move) }
 
@@ -153,6 +157,8 @@ pub fn Job.set_spares(edit self, names: [Text]) {
     any name in names { unicode.name_key(name) == unicode.name_key(wire) }
   }
 
+  claim every name in names { is_listed(name, @spares) }
+
   claim every wire in @spares {
     was_tested = any it in @spare_results { unicode.name_key(it.wire) == unicode.name_key(wire) }
     if was_tested {
@@ -174,10 +180,22 @@ pub fn Job.set_spares(edit self, names: [Text]) {
 
 // Makes just the additions and removals that turned the list that was shown into the chosen one.
 pub fn Job.change_spares(edit self, shown: [Text], chosen: [Text]) {
+  // The harm would be to drop a spare, and so to say that there's no bypass when there is.
+  claim every name in chosen { shown.has(name) or is_listed(name, @spares) }
+  claim every wire in old @spares {
+    (shown.has(wire) and not chosen.has(wire)) or is_listed(wire, @spares)
+  }
+
   var names = @spares.filter(it => chosen.has(it) or not shown.has(it))
   for index, name in chosen {
     if not shown.has(name) { names.insert(min(index, names.size), name) }
   }
 
   @set_spares(names)
+}
+
+// A blank name needs no entry.
+spec fn is_listed(name: Str, spares: [Text]) -> Bool {
+  key = unicode.name_key(name)
+  key.is_empty() or (any wire in spares { unicode.name_key(wire) == key })
 }
