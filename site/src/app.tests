@@ -1,4 +1,4 @@
-import test_tabs { css, open_tab }
+import test_tabs { BrowserTab, css, open_tab }
 import ./steps { advice, chances, find_the_break }
 
 with test_tabs
@@ -113,4 +113,26 @@ test "a double click removes one result or one box, and not two" {
   tab.click("Describe the cable")
   tab.double_click("Remove box 2")
   expect chances(tab) == "- - - - - - 34% 4% 14% 42% 5% 1%"
+}
+
+fn tab_to_and_press(tab: BrowserTab, target: Str) {
+  for _ in 0..30 {
+    if not tab.is_focused(target) { tab.press("tab") }
+  }
+
+  expect tab.is_focused(target)
+  tab.press("enter")
+}
+
+test "a box can be skipped, and a result recorded and removed, with only a keyboard" {
+  tab = open_tab("/")
+  tab_to_and_press(tab, "It's unreachable")
+  tab.press("enter")
+  for target in ["Toward the cabinet: continuous", "Toward the button: open", "Record result"] {
+    tab_to_and_press(tab, target)
+  }
+
+  expect tab.texts(css(".results strong")) == ["Box 7 · Bakery"]
+  for target in ["Reachable now: box 8", "Remove result 1"] { tab_to_and_press(tab, target) }
+  expect tab.count(css(".results strong")) == 0 and tab.count(css(".unreachable")) == 0
 }

@@ -21,6 +21,8 @@ test "a test takes longer under a stuck lid or in a lane, and can't be made if u
 test "walking time follows the pace and the unit" {
   var cable = three_boxes()
   expect cable.survey().points.map(it => it.seconds_from_cabinet) == [0, 60, 90, 110, 120]
+  cable.timings.pace = :brisk
+  expect cable.survey().walk_seconds(4, 0) == 90
   cable.timings.pace = :slow
   expect cable.survey().walk_seconds(4, 0) == 180
   cable.unit = :feet

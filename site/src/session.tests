@@ -98,6 +98,16 @@ test "looking for unheard changes doesn't undo more than one result that couldn'
   expect listed(tab) == ["Box 8 · New hydrant", "Box 7 · Bakery"]
 }
 
+test "results that couldn't be saved are still there when the tab is shown again" {
+  tab = open_tab("/")
+  tab.type("You are at", "Box 1 · Cabinet apron")
+  tab.set_storage_full(true)
+  find_the_break(tab)
+  tab.hide()
+  tab.show()
+  expect listed(tab) == ["Box 8 · New hydrant", "Box 7 · Bakery"]
+}
+
 // A browser that's killed puts the :local area back as it was up to a minute before.
 test "a result outlasts a browser that's killed" {
   tab = open_tab("/")
