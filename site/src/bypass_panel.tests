@@ -1,6 +1,7 @@
 import test_tabs { BrowserTab, css, open_tab }
 import ./steps {
-  find_the_break, record, record_at, record_spare, remove_box, skip, toggle_unreachable, verdict,
+  find_the_break, record, record_at, record_spare, remove_box, skip, start_job, toggle_unreachable,
+  verdict,
 }
 
 with test_tabs
@@ -137,4 +138,13 @@ test "a form that she hasn't touched follows the test that's asked for" {
   tab.click("Remove: Orange")
   tab.click("Reachable now: box 8")
   expect entered(tab) == ["Blue", "", "7", "8"]
+}
+
+test "she's told to prove the cable dead before a spare's test that's the job's first" {
+  tab = open_tab("/")
+  start_job(tab, 1)
+  toggle_unreachable(tab, 1)
+  tab.type("Spare wires in the cable", "Core 7,")
+  expect tab.has_text(css(".verdict"), "Strap it to ground")
+  expect tab.has_text(css("main"), "prove it dead")
 }
