@@ -1,6 +1,6 @@
 // The expected times here come from a separate calculation, made with probabilities.
 import test_tabs { css, open_tab }
-import ./steps { advice, chances, record, skip }
+import ./steps { advice, chances, record, record_spare, skip, start_job }
 
 with test_tabs
 
@@ -97,4 +97,24 @@ test "two tabs share a job, and neither can undo the other's result" {
   expect second.count(css("[aria-pressed=true]")) == 0
   record(second, "continuous", "open")
   expect advice(first) == "Box 11 · Park gate" and first.is_disabled("Undo")
+}
+
+test "the first test that's asked for comes with the warning, whatever its kind, and no later one" {
+  tab = open_tab("/")
+  start_job(tab, 2)
+  tab.click("Describe the cable")
+  tab.type("Spare wires in the cable", "Core 7,Core 8,")
+  for number in 1..=2 {
+    if each(false, true) { tab.click("Unreachable: box {number}") }
+  }
+
+  tab.click("Find the break")
+  expect tab.has_text(css("main"), "First disconnect the cable")
+  if tab.is_visible("Record result") {
+    record(tab, "continuous", "open")
+  } else {
+    record_spare(tab, "Failed")
+  }
+
+  expect not tab.has_text(css("main"), "First disconnect the cable")
 }
