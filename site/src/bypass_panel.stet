@@ -12,6 +12,9 @@ pub view BypassPanel(job: Job, fault: Stretch) {
 
   <section class="panel bypass">
     <h2 id="bypass" tabindex="-1">"Can a spare wire bypass it?"</h2>
+    if job.results.is_empty() and job.spare_results.is_empty() {
+      <p class="alert warning">"First disconnect the cable, and prove it dead."</p>
+    }
     <Verdict job={job} repair={@repair}/>
     if @repair.gap != fault {
       <p>"The gap is wider than the fault, because a box beside it is unreachable."</p>
