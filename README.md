@@ -9,6 +9,8 @@ It runs in the browser with no server, and is written in Stet. Stet's pages are 
 - **Is this the test that your crews make?** The brief doesn't name one. Here the button's wire is strapped to ground at both ends, and each half is metered to ground at a box. That needs a ground at each box, and finds an open wire but not a short. No technician has reviewed the instructions.
 - **Are the hazards weighed fairly?** A span's chance follows its length. Digging counts as 300 m more, an old splice as 150 m, flooding as 100 m, and a flooded splice as a further 150 m. These are guesses, kept in `span.stet`. They change the order of the tests, and never which spans are cleared.
 - **Should a spare's failure outlast a box that it was tested from?** Here it does. If it went with the box, as other tests do, the page could offer a wire that's known to be broken as a bypass. The cost is that the list and the report then give it a wider stretch than was metered. It can still be removed by hand.
+- **Should removing a box join the spans on either side?** Here the span before it goes too, with its length and history, which suits a row that was added by mistake. It doesn't suit a box that the cable turns out to pass by. Remove box 8 from the example, and the 105 m between its neighbors is planned and reported as 45 m, with no digging. Joining them would add the lengths and keep both histories.
+- **Should a spare be doubted if it takes three of its tests to show a contradiction?** Say that it's good from box 5 to 8 and from 7 to 10, but failed from 6 to 9. Here it's offered for the gap from 7 to 8, since neither good test takes in the whole failure. The page could ask for another test instead.
 
 ## Using it
 
@@ -16,9 +18,9 @@ It opens on an example that you can try at once.
 
 1. Choose **New job**. Under **Describe the cable**, name the boxes, and give each span's length and history.
 2. Under **Find the break**, say where you are, go to the box that's requested, and record what the meter shows each way. **Why this box?** compares it with the others. You can test at another box, or mark one unreachable.
-3. Once the span is found, test the spare wire that the page asks for. **Copy a report** gives the whole job as text.
+3. Once the span is found, test the spare wire that the page asks for. **Copy a report** gives the findings and every test as text.
 
-The job is saved in the browser as you go. Undo lasts until a reload, or until another tab changes the job.
+The job is saved in the browser as you go. What you type in a field is saved when you leave it or press Enter, and a test when you record it. Undo lasts until a reload, or until another tab changes the job.
 
     stet run --watch    # serves the page
     stet test           # needs Node 22.15 or later, and Chromium
@@ -33,25 +35,26 @@ These are proved of the job's own functions, which are the ones that the page ca
 |-|-|
 | **Every recorded result counts,** at its own box and as it was read. So does every test of a spare, even if its ends are now unreachable. | `cable`, `job` |
 | **Each result removes exactly the spans that it clears,** which are those on a side that read continuous. If there's one break and the readings are true, its span is never removed, and no conflict is reported. | `readings`, `job` |
-| **An unreachable box is never requested,** for a test, for a spare's test or for a splice. Nor does the search request a box that already has a result. | `cable`, `search`, `job` |
+| **An unreachable box is never requested,** for a test, for a spare's test or for a splice. Nor does the search request a box that already has a result. No other edit changes whether a box is marked unreachable. | `cable`, `search`, `job` |
 | **The requested box has the lowest expected time** for the whole remaining search, from where she stands. No order of tests does better on average. Of two boxes that tie, the nearer is requested. | `planner`, `search`, `optimality`, `job` |
 | **The plan uses the cable as it's described:** the weights given above, the walk at her pace, and the time to open and test each box. | `span`, `cable` |
 | **Results are reported as unexplained just when no one break fits them all.** The report names one or two recorded results that are enough to show it. | `readings`, `search`, `job` |
 | **The search ends with exactly the spans that fit the results,** and only once no reachable box could divide them. | `search`, `job` |
 | **A bypass uses only a listed spare with a good test over the whole gap,** and with no failed test inside the gap or inside that good test. If there's such a spare, there is a bypass. The answer is "No" just when every listed spare has failed inside the gap, and a spare that has isn't requested again. | `bypass`, `job` |
-| **Recording a result or editing the cable keeps the other results.** A result goes only if it or its box is removed, and removing a box never forgets that a spare failed. She's moved only by recording a result, saying where she is, or removing the box that she's at. | `job`, `job_edits` |
+| **A spare that's added is listed until it's taken off,** and no edit gives one wire two spellings. | `job`, `job_edits` |
+| **Recording a result or editing the cable keeps the other results.** A result goes only if it or its box is removed, and removing a box never forgets that a spare failed. Only moving a box changes the boxes' order. She's moved only by recording a result, saying where she is, or removing the box that she's at. | `job`, `job_edits` |
 
 ### Where the proofs stop
 
 - They start from the job as it's held, and end at its answers. No claim says what a form passes in, or what a view draws.
-- New job, Undo, Redo and another tab's save each replace the whole job, so the rule about edits doesn't cover them.
+- New job, Undo, Redo and another tab's save each replace the whole job, so the rules about edits don't cover them.
 - The expected time is an average by the spans' weights, which are guesses. The walk to each box is rounded down to a second, and its claim reads the same table of paces as the code.
 
 ## What's only tested
 
 - The page itself: that the forms record what was entered, and that the words, table, drawing and report show what the rules worked out, with their rounding.
-- That a moved box lands where it's dropped, that changes to boxes, spans and timings take effect, and that each spare that's typed is listed, once.
-- Saving, Undo, fitting a phone, and two tabs at once, even if one missed the other's change.
+- That a moved box lands where it's dropped, that changes to boxes, spans and timings take effect, that a spare is listed only once and goes when it's taken off, and that a box's id isn't used again.
+- Saving, Undo, the keyboard, fitting a phone, and two tabs at once, even if one missed the other's change or new job. Killing the browser is only imitated in the tests, and was tried by hand.
 - That nothing panics or overflows, which is tried with random presses and with the largest figures that the fields take.
 
 `job_model.tests` also compares the job with a plain model, through generated edits and saves.
