@@ -21,7 +21,8 @@ fn record(measured: BoxResult) {
 
 pub view OtherTestDialog(cable: Cable) {
   // Another tab may remove the chosen box, or mark it unreachable.
-  live testable_id = cable.boxes.first_where(it => it.id == @chosen_id and not it.is_unreachable)?.id
+  live testable_id =
+    cable.boxes.first_where(it => it.id == @chosen_id and not it.is_unreachable)?.id
 
   // The view starts over with each job, but the file's vars don't.
   task start_closed { @is_open = false }
