@@ -2,7 +2,9 @@ import json
 import random
 import test_tabs { BrowserTab, css, open_tab }
 import ./job { Job }
-import ./steps { advice, chances, find_the_break, record, record_at, record_spare, verdict }
+import ./steps {
+  advice, chances, find_the_break, lengths, notices, record, record_at, record_spare, verdict,
+}
 
 with test_tabs
 
@@ -54,6 +56,85 @@ test "a removed box takes its result along, and a new box doesn't inherit it" {
   expect not chances(tab).contains("-")
   tab.click("Find the break")
   expect tab.value("You are at") == "11"
+}
+
+fn hazards_before(tab: BrowserTab, place: Str) -> List<Text> {
+  tab.texts(css("[aria-label$=' before {place}'][aria-pressed=true]"))
+}
+
+test "removing a box joins the spans on either side, and one Undo parts them again" {
+  tab = open_tab("/")
+  steps.remove_box(tab, 8)
+  expect lengths(tab) == [10, 45, 60, 55, 50, 15, 25, 105, 50, 40, 55, 10]
+  expect lengths(tab).sum() == 520 and hazards_before(tab, "box 8") == ["Recent digging"]
+  expect notices(tab) == [
+    "Removed box 8 and any tests made there. Its two spans were joined into one of 105 m. A spare's failure still counts.",
+  ]
+
+  expect chances(tab) == "1% 3% 14% 4% 3% 1% 2% 28% 10% 30% 4% 1%"
+  tab.click("Find the break")
+  expect advice(tab) == "Box 7 · Bakery" and tab.texts(css(".costs dt + dd"))[2] == "38 min"
+
+  tab.click("Undo")
+  tab.click("Describe the cable")
+  expect tab.value("Landmark of box 8") == "New hydrant" and lengths(tab)[7..9] == [60, 45]
+  expect hazards_before(tab, "box 8") == ["Recent digging"] and hazards_before(tab, "box 9") == []
+}
+
+test "a hazard that both spans had counts once in the joined span" {
+  tab = open_tab("/")
+  steps.remove_box(tab, 10)
+  expect lengths(tab)[9] == 90 and hazards_before(tab, "box 10") == ["Flooding", "Old splice"]
+  expect tab.texts(css(".chance"))[9] == "36%"
+}
+
+test "the spans are joined at the first box, the last, and one that was just added" {
+  (number, span, length) = each((1, 0, 55), (12, 11, 65), (13, 12, 40))
+  tab = open_tab("/")
+  tab.click("Describe the cable")
+  if number == 13 { tab.click("Add a box") }
+  tab.click("Remove box {number}")
+  expect lengths(tab)[span] == length
+  expect notices(tab) is [notice] and notice.contains("joined into one of {length} m.")
+}
+
+test "a break in a joined span is reported with its whole length" {
+  tab = open_tab("/")
+  find_the_break(tab)
+  record_spare(tab, "Failed")
+  record_spare(tab, "Good")
+  steps.remove_box(tab, 8)
+  tab.click("Find the break")
+  expect chances(tab) == "- - - - - - - 38% 14% 42% 5% 1%"
+  expect advice(tab) == "Box 9 · Creek culvert"
+
+  record_at(tab, "Box 8 · Depot driveway", "open", "continuous")
+  extent = "Box 7 · Bakery → Box 8 · Depot driveway, 105 m of cable"
+  tab.click("Copy a report")
+  expect tab.is_visible(extent) and tab.copied() is some(copied) and copied.contains(extent)
+  expect tab.texts(css(".conditions .badge")) == ["Orange: failed", "Blue: not proven"]
+  expect verdict(tab) == "Not known yet. Test Blue between box 7 and box 8."
+}
+
+test "a box isn't removed if the joined span would be too long, and nothing changes" {
+  tab = open_tab("/")
+  tab.click("Describe the cable")
+  tab.type("Length before box 8", "99,955")
+  tab.click("Find the break")
+  record_at(tab, "Box 8 · New hydrant", "open", "continuous")
+  tab.type("You are at", "Button")
+  tab.click("Undo")
+  before = tab.stored(:unsent, "job")
+  steps.remove_box(tab, 8)
+  expect notices(tab) == [
+    "Box 8 wasn't removed. Its two spans add up to 100,000 m, and a span can be at most 99,999 m.",
+  ]
+
+  expect tab.stored(:unsent, "job") == before and tab.is_enabled("Redo")
+  expect lengths(tab)[7..9] == [99_955, 45] and chances(tab).ends_with("% - - - - -")
+  tab.type("Length before box 8", "99,954")
+  tab.click("Remove box 8")
+  expect lengths(tab)[7..9] == [99_999, 50]
 }
 
 test "a box that's added can be tested" {

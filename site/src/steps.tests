@@ -55,3 +55,10 @@ pub fn advice(tab: BrowserTab) -> Text { tab.texts(css("#advice")).join("") }
 pub fn chances(tab: BrowserTab) -> Text {
   tab.texts(css(".chance")).map(it => if it.is_empty() { "-" } else { it }).join(" ")
 }
+
+// Each span's length in the drawing.
+pub fn lengths(tab: BrowserTab) -> List<Int> {
+  tab.texts(css(".length")).map(it => it.cut(' ').0.replace(",", "").to_int() else panic("no length"))
+}
+
+pub fn notices(tab: BrowserTab) -> List<Text> { tab.texts(css(".toast > :first-child")) }
