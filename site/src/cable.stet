@@ -1,7 +1,7 @@
 // The cable as the technician describes it, and its translation into the planner's numbers.
 import json { Json }
 import extra/sortable/moves { Move }
-import ./span { Span, Unit, stated_weight }
+import ./span { Hazard, Span, Unit, stated_weight }
 import ./survey { Point, Survey }
 
 // Planning takes time that grows with the cube of this, and has to keep up on a phone.
@@ -112,6 +112,25 @@ pub fn Cable.has(self, place: Place) -> Bool {
 
 pub fn Cable.distance(self, from: Size, to: Size) -> Int {
   @spans()[min(from, to)..max(from, to)].sum(span => Int(span.length))
+}
+
+// Whether any two places that are on both cables have the same length of cable between them on
+// each, and the same hazards.
+pub spec fn Cable.has_same_runs_as(self, before: Cable) -> Bool {
+  every from in 0..=before.span_count() {
+    every to in from..=before.span_count() {
+      if @point_of(before.place_at(from)) is some(start)
+          and @point_of(before.place_at(to)) is some(end) {
+        @distance(start, end) == before.distance(from, to) and every hazard: Hazard {
+          @has_hazard(start, end, hazard) == before.has_hazard(from, to, hazard)
+        }
+      }
+    }
+  }
+}
+
+spec fn Cable.has_hazard(self, from: Size, to: Size, hazard: Hazard) -> Bool {
+  any span in from..to { @spans()[span].hazards.has(hazard) }
 }
 
 // Adds a box just before the button, unless the cable is full.

@@ -45,6 +45,11 @@ pub type Job {
     @cable.boxes.map(box => box.id) == (old @cable.boxes).map(box => box.id)
   }
 
+  // No cable is lost or gained, and no hazard, by an edit that isn't about the spans.
+  claim every method except [add_box, move_box, remove_box, change_box, change_last_span] {
+    @cable.spans() == (old @cable).spans()
+  }
+
   // The harm would be for some other edit to lift the mark, and so have the box requested.
   claim every method except [set_unreachable] {
     every was in old @cable.boxes {

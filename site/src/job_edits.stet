@@ -113,7 +113,10 @@ pub fn Job.remove_box(edit self, box_id: Int) {
     if box.id == box_id and old @standing == gone { (old @cable).is_at(index, @standing) }
   }
 
-  // The harm would be to forget a failure, and so to trust a wire that's broken.
+  // One harm would be to lose cable or its history, and so to send a crew with too little.
+  claim @cable.has_same_runs_as(old @cable)
+
+  // Another would be to forget a failure, and so to trust a wire that's broken.
   claim every taken in old @spare_results {
     taken.is_good or (any it in @spare_results { it.wire == taken.wire and not it.is_good })
   }

@@ -58,7 +58,8 @@ pub fn chances(tab: BrowserTab) -> Text {
 
 // Each span's length in the drawing.
 pub fn lengths(tab: BrowserTab) -> List<Int> {
-  tab.texts(css(".length")).map(it => it.cut(' ').0.replace(",", "").to_int() else panic("no length"))
+  tab.texts(css(".length"))
+    .map(it => it.cut(' ').0.replace(",", "").to_int() else panic("no length"))
 }
 
 pub fn notices(tab: BrowserTab) -> List<Text> { tab.texts(css(".toast > :first-child")) }
