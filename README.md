@@ -9,7 +9,6 @@ It runs in the browser with no server, and is written in Stet. Stet's pages are 
 - **Is this the test that your crews make?** The brief doesn't name one. Here the button's wire is strapped to ground at both ends, and each half is metered to ground at a box. That needs a ground at each box, and finds an open wire but not a short. No technician has reviewed the instructions.
 - **Are the hazards weighed fairly?** A span's chance follows its length. Digging counts as 300 m more, an old splice as 150 m, flooding as 100 m, and a flooded splice as a further 150 m. These are guesses, kept in `span.stet`. They change the order of the tests, and never which spans are cleared.
 - **Should a spare's failure outlast a box that it was tested from?** Here it does. If it went with the box, as other tests do, the page could offer a wire that's known to be broken as a bypass. The cost is that the list and the report then give it a wider stretch than was metered. It can still be removed by hand.
-- **Should removing a box join the spans on either side?** Here the span before it goes too, with its length and history, which suits a row that was added by mistake. It doesn't suit a box that the cable turns out to pass by. Remove box 8 from the example, and the 105 m between its neighbors is planned and reported as 45 m, with no digging. Joining them would add the lengths and keep both histories.
 - **Should a spare be doubted if it takes three of its tests to show a contradiction?** Say that it's good from box 5 to 8 and from 7 to 10, but failed from 6 to 9. Here it's offered for the gap from 7 to 8, since neither good test takes in the whole failure. The page could ask for another test instead.
 
 ## Using it
@@ -42,6 +41,7 @@ These are proved of the job's own functions, which are the ones that the page ca
 | **The search ends with exactly the spans that fit the results,** and only once no reachable box could divide them. | `search`, `job` |
 | **A bypass uses only a listed spare with a good test over the whole gap,** and with no failed test inside the gap or inside that good test. If there's such a spare, there is a bypass. The answer is "No" just when every listed spare has failed inside the gap, and a spare that has isn't requested again. | `bypass`, `job` |
 | **A spare that's added is listed until it's taken off,** and no edit gives one wire two spellings. | `job`, `job_edits` |
+| **Removing a box never changes the length of cable between two places that remain, and never loses a hazard.** Its two spans become one, with their lengths added and each hazard that either had. It's refused just when that length would pass 99,999, and then nothing changes. | `span`, `cable`, `job_edits` |
 | **Recording a result or editing the cable keeps the other results.** A result goes only if it or its box is removed, and removing a box never forgets that a spare failed. Only moving a box changes the boxes' order. She's moved only by recording a result, saying where she is, or removing the box that she's at. | `job`, `job_edits` |
 
 ### Where the proofs stop
@@ -72,7 +72,8 @@ These are proved of the job's own functions, which are the ones that the page ca
 - The form for a spare's test follows what's requested until she changes it. Then it keeps her choices, unless that spare or one of those places goes, which clears the whole form.
 - Spares' names that differ only in case, or in the spaces round them, are one wire. Any other change of name makes a new wire, with no tests.
 - The expected time leaves out fitting the straps, testing spares, the repair and the walk back. Each box in a lane needs its own closure.
-- Results stay with their boxes when the list is reordered. A box is moved or removed together with the span before it, and removing it removes the tests made there. The exception is a spare's failure, which then runs on to the next place outward.
+- Results stay with their boxes when the list is reordered. A box is moved together with the span before it. Removing a box removes the tests made there. The exception is a spare's failure, which then runs on to the next place outward.
+- A box that's added brings a span of 30 with it. Removing that box keeps the span's length, as it does for any other, so use Undo to take back a box that was added by mistake.
 - If another tab has just removed a box or changed the list of results, a press that named what was there does nothing, and the page says so and catches up. That goes for every press if the other tab has started a new job, which also clears whatever is half entered. If a saved job has her at a box that has gone, the plan starts from the cabinet.
 - Choosing feet or meters says what the lengths mean, and doesn't convert them.
 - A cable has at most 50 boxes, so that planning stays quick.

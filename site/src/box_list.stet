@@ -4,7 +4,7 @@ import extra/sortable { Sortable }
 import widgets/toasts
 import ./cable { Access, Cable, Place, RoadBox, max_boxes }
 import ./session
-import ./span { Hazard, Span }
+import ./span { Hazard, Length, Span, max_length }
 import ./symbols { HazardIcon }
 import ./words
 
@@ -140,8 +140,21 @@ fn change_span(end: Place, make_change: pure fn(edit Span)) {
 }
 
 fn remove_box(id: Int, number: Size) {
-  if not session.change(it => it.remove_box(id)) { return }
+  var joined: Length? = none
+  session.change(it => joined = it.remove_box(id)) catch e {
+    unit = session.current.cable.unit
+    toasts.show(
+      "Box {number} wasn't removed. Its two spans add up to {words.length(e.length, unit)}, and a span can be at most {words.length(max_length, unit)}.",
+      kind: :warning,
+      duration: 10s,
+    )
+
+    return
+  }
+
+  length = words.length(joined else return, session.current.cable.unit)
   toasts.show(
-    "Removed box {number}, with the span before it and any tests made there. A spare's failure still counts."
+    "Removed box {number} and any tests made there. Its two spans were joined into one of {length}. A spare's failure still counts.",
+    duration: 10s,
   )
 }

@@ -1,7 +1,7 @@
 // The cable as the technician describes it, and its translation into the planner's numbers.
 import json { Json }
 import extra/sortable/moves { Move }
-import ./span { Hazard, Span, Unit, stated_weight }
+import ./span { Hazard, Length, Span, Unit, stated_weight }
 import ./survey { Point, Survey }
 
 // Planning takes time that grows with the cube of this, and has to keep up on a phone.
@@ -121,13 +121,16 @@ pub spec fn Cable.has_same_runs_as(self, before: Cable) -> Bool {
     every to in from..=before.span_count() {
       if @point_of(before.place_at(from)) is some(start)
           and @point_of(before.place_at(to)) is some(end) {
-        @distance(start, end) == before.distance(from, to) and every hazard: Hazard {
-          @has_hazard(start, end, hazard) == before.has_hazard(from, to, hazard)
-        }
+        length_of(@spans()[start..end]) == length_of(before.spans()[from..to])
+          and every hazard: Hazard {
+            @has_hazard(start, end, hazard) == before.has_hazard(from, to, hazard)
+          }
       }
     }
   }
 }
+
+spec fn length_of(spans: [Span]) -> Int { spans.sum(span => Int(span.length)) }
 
 spec fn Cable.has_hazard(self, from: Size, to: Size, hazard: Hazard) -> Bool {
   any span in from..to { @spans()[span].hazards.has(hazard) }
@@ -157,11 +160,37 @@ pub fn Cable.move_box(edit self, move: Move<Int>) {
   move.apply(edit @boxes, box => box.id)
 }
 
-pub fn Cable.remove_box(edit self, id: Int) {
-  claim @boxes == (old @boxes).filter(box => box.id != id)
-  claim every place: Place { @has(place) == (old @has(place) and place != :box(id)) }
+// Joins the spans on either side of the box at this point, and returns their length.
+pub fn Cable.remove_box(edit self, point: Size) -> Length {
+  require 1 <= point <= @boxes.size
+  claim if fails { self == old self }
+  claim if succeeds {
+    every place: Place {
+      @has(place) == (old @has(place) and place != old @place_at(point))
+    }
+  }
 
-  @boxes.retain(box => box.id != id)
+  claim @has_same_runs_as(old self)
+
+  spec before = @spans()
+  joined = @spans()[point - 1].joined_to(@spans()[point])
+  if point == @boxes.size { @last_span = joined } else { @boxes[point].span = joined }
+  _ = @boxes.remove(point - 1)
+  proof joining_keeps_lengths(before, @spans(), point)
+  joined.length
+}
+
+proof fn joining_keeps_lengths(before: [Span], after: [Span], gone: Size) {
+  require 1 <= gone < before.size and after.size == before.size - 1
+  require after == before[..gone - 1] + [after[gone - 1]] + before[gone + 1..]
+  require after[gone - 1].is_join_of(before[gone - 1], before[gone])
+  claim every from in 0..=before.size {
+    every to in from..=before.size {
+      (start, end) =
+        (if from > gone { from - 1 } else { from }, if to > gone { to - 1 } else { to })
+      from == gone or to == gone or length_of(after[start..end]) == length_of(before[from..to])
+    }
+  }
 }
 
 // The time that it takes to get at a box's wires, before any testing.

@@ -100,17 +100,43 @@ pub fn Job.change_timings(edit self, make_change: pure fn(edit Timings)) {
 
 pub fn Job.set_unit(edit self, unit: Unit) { @cable.unit = unit }
 
+// Joins the spans on either side of the box and returns their length, or fails with `TooLong`.
 // No test can go on naming the box, since it would have no place on the cable.
-pub fn Job.remove_box(edit self, box_id: Int) {
+pub fn Job.remove_box(edit self, box_id: Int) -> ignorable Length? {
   spec gone = Place.box(box_id)
-  claim @cable.boxes == (old @cable.boxes).filter(box => box.id != box_id)
-  claim @results == (old @results).filter(it => it.box_id != box_id)
-  claim @spare_results == (old @spare_results).filter_map(it => it.without_box(old @cable, box_id))
+  spec boxes = old @cable.boxes
+  spec spans = (old @cable).spans()
+  claim fails == (any index, box in boxes {
+    box.id == box_id and spans[index].length + spans[index + 1].length > 99_999
+  })
+
+  claim if fails or not (old @cable).has(gone) { self == old self }
+  claim if succeeds {
+    @results == (old @results).filter(it => it.box_id != box_id)
+      and @spare_results
+        == (old @spare_results).filter_map(it => it.without_box(old @cable, box_id))
+  }
+
+  // Its two spans become one, and the other spans and boxes are as they were.
+  claim every index, box in boxes {
+    if succeeds and box.id == box_id {
+      joined = @cable.spans()[index]
+      @cable.spans() == spans[..index] + [joined] + spans[index + 2..]
+        and joined.is_join_of(spans[index], spans[index + 1])
+        and result == joined.length
+        and every at, it in @cable.boxes {
+          it == RoadBox { ..boxes[if at < index { at } else { at + 1 }], span: it.span }
+        }
+    }
+  }
+
   claim if old @standing != gone { @standing == old @standing }
 
   // If she was at that box, she's now at the place before it.
-  claim every index, box in old @cable.boxes {
-    if box.id == box_id and old @standing == gone { (old @cable).is_at(index, @standing) }
+  claim every index, box in boxes {
+    if succeeds and box.id == box_id and old @standing == gone {
+      (old @cable).is_at(index, @standing)
+    }
   }
 
   // One harm would be to lose cable or its history, and so to send a crew with too little.
@@ -122,11 +148,13 @@ pub fn Job.remove_box(edit self, box_id: Int) {
   }
 
   place = Place.box(box_id)
-  point = @cable.point_of(place) else return
-  if @standing == place { @standing = @cable.place_at(point - 1) }
+  point = try @cable.point_of(place)
+  before = copy @cable
+  length = @cable.remove_box(point)
+  if @standing == place { @standing = before.place_at(point - 1) }
   @results.retain(it => it.box_id != box_id)
-  @spare_results = @spare_results.filter_map(it => it.without_box(@cable, box_id))
-  @cable.remove_box(box_id)
+  @spare_results = @spare_results.filter_map(it => it.without_box(before, box_id))
+  length
 }
 
 // What's left of a spare's test once a box is taken off the list. A wire that's broken between two

@@ -5,6 +5,7 @@ import extra/sortable/moves { Move }
 import ./cable { Place }
 import ./job { BoxResult, Job, SpareResult }
 import ./readings { Continuity }
+import ./span { Hazard, Length, Span, TooLong }
 import ./stretch { Stretch }
 
 type Wire = red | blue
@@ -18,6 +19,7 @@ type Edit =
   | list_spares(List<Wire>)
   | set_unreachable(box: u8, is_unreachable: Bool)
   | walk(place: u8)
+  | describe_span(span: u8, length: Length, hazard: Hazard)
   | add_box
   | move_box(box: u8, to: u8)
   | remove_box(u8)
@@ -26,6 +28,9 @@ type Edits = List<Edit> where it.size <= 40
 
 data Notebook {
   ids: List<Int> = [1, 2, 3],
+  // A span is named by the place that it leads to.
+  lengths: Map<Place, Int> = Map(),
+  hazards: List<(Place, Hazard)> = [],
   unreachable: List<Place> = [],
   standing: Place = :cabinet,
   results: List<BoxResult> = [],
@@ -42,6 +47,10 @@ fn Notebook.point(self, place: Place) -> Int { @places().find(place) else panic(
 fn Notebook.place(self, pick: u8) -> Place { @places()[Int(pick) % (@ids.size + 2)] }
 
 fn Notebook.id(self, pick: u8) -> Int? { @ids.get(Int(pick) % max(@ids.size, 1)) }
+
+fn Notebook.length(self, end: Place) -> Int { @lengths.get(end) else 30 }
+
+fn Notebook.after(self, id: Int) -> Place { @places()[@point(:box(id)) + 1] }
 
 fn Notebook.can_reach(self, point: Int) -> Bool { not @unreachable.has(@places()[point]) }
 
@@ -70,6 +79,9 @@ fn Notebook.has_passed(self, wire: Str, from: Int, to: Int) -> Bool {
 
 fn Notebook.cross_out(edit self, id: Int) {
   (gone, places) = (@point(:box(id)), @places())
+  next = @after(id)
+  @lengths[next] = @length(:box(id)) + @length(next)
+  @hazards = @hazards.map(((end, hazard)) => (if end == :box(id) { next } else { end }, hazard))
   if @standing == :box(id) { @standing = places[gone - 1] }
   @spare_results = @spare_results.filter_map(it => {
     (low, high) = @ends(it)
@@ -88,6 +100,11 @@ fn record(edit job: Job, edit book: Notebook, measured: BoxResult) {
   job.record(measured)
   book.results.push(measured)
   book.standing = :box(measured.box_id)
+}
+
+fn describe(edit span: Span, length: Length, hazard: Hazard) {
+  span.length = length
+  span.set_hazard(hazard, true)
 }
 
 fn make(change: Edit, broken: u8, edit job: Job, edit book: Notebook) {
@@ -123,8 +140,19 @@ fn make(change: Edit, broken: u8, edit job: Job, edit book: Notebook) {
       book.standing = book.place(place)
       job.stand_at(book.standing)
     }
+    :describe_span(pick, length, hazard) => {
+      end = book.places()[Int(pick) % (book.ids.size + 1) + 1]
+      match end {
+        :box(id) => job.change_box(id, box => describe(edit box.span, length, hazard))
+        else => job.change_last_span(span => describe(edit span, length, hazard))
+      }
+
+      book.lengths[end] = length
+      book.hazards.push((end, hazard))
+    }
     :add_box => {
       id = (book.ids.max() else 0) + 1
+      book.lengths[:box(id)] = 30
       job.add_box(id, "")
       book.ids.push(id)
     }
@@ -137,9 +165,23 @@ fn make(change: Edit, broken: u8, edit job: Job, edit book: Notebook) {
     }
     :remove_box(box) => {
       id = book.id(box) else return
-      job.remove_box(id)
+      length = book.length(:box(id)) + book.length(book.after(id))
+      if length > 99_999 {
+        expect job.remove_box(id) fails TooLong { length }
+        return
+      }
+
+      expect job.remove_box(id) == length
       book.cross_out(id)
     }
+  }
+}
+
+fn compare_spans(job: Job, book: Notebook) {
+  for index, span in job.cable.spans() {
+    end = book.places()[index + 1]
+    expect span.length == book.length(end)
+    expect span.hazards == Hazard.all.filter(it => book.hazards.has((end, it)))
   }
 }
 
@@ -183,6 +225,7 @@ test "a job agrees with a notebook, through any edits and saves" (edits: Edits, 
     expect job.cable.boxes.map(box => box.id) == book.ids
     expect job.results == book.results and job.spare_results == book.spare_results
     expect job.standing_point() == book.point(book.standing)
+    compare_spans(job, book)
     compare_step(job, book)
   }
 }

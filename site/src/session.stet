@@ -40,26 +40,23 @@ pub fn start(job: Job) {
 }
 
 // Edits the job that's shown, along with whatever another tab has done to it meanwhile. If that tab
-// has started another job, the edit wasn't meant for it. Returns whether anything changed.
-pub fn change(make_change: pure fn(edit Job)) -> ignorable Bool {
+// has started another job, the edit wasn't meant for it. An edit that fails saves nothing.
+pub fn change<E>(make_change: fn(edit Job) fails E) fails E {
   shown = copy @saved.value
   @saved.read_again()
   latest = copy @saved.value
   if latest.id == shown.id { save(make_change) }
-  has_changed = @saved.value != latest
-  if latest != shown and not has_changed {
+  if latest != shown and @saved.value == latest {
     toasts.show(
       "That did nothing, because another tab had changed the job.",
       kind: :warning,
       duration: 0s,
     )
   }
-
-  has_changed
 }
 
 // Every change goes through here, so every change can be undone.
-fn save(make_change: pure fn(edit Job)) {
+fn save<E>(make_change: fn(edit Job) fails E) fails E {
   var changed = copy @saved.value
   @history.change(edit changed, make_change)
   @saved.set(changed)

@@ -4,7 +4,7 @@ import json
 import test_tabs { BrowserTab, css, open_blank_tab, open_tab }
 import ./job { BoxResult, Job }
 import ./span { Span }
-import ./steps { advice, find_the_break, record, record_at, record_spare, skip, start_job }
+import ./steps { advice, find_the_break, notices, record, record_at, record_spare, skip, start_job }
 
 with test_tabs
 
@@ -249,6 +249,16 @@ test "a result at a box that has gone isn't counted at the one that was added in
   record_at(tab, "Box 12 · School crossing", "open", "continuous")
   expect listed(tab) == []
   expect tab.is_visible(refusal)
+}
+
+test "a box's spans are joined, or not, at the lengths that another tab has given them" {
+  (length, notice) = each((1000, "joined into one of 1,060 m."), (99_999, "add up to 100,059 m,"))
+  tab = open_tab("/")
+  tab.type("You are at", "Button")
+  tab.click("Describe the cable")
+  change_unheard(tab, job => job.change_box(9, box => box.span.length = length))
+  tab.click("Remove box 8")
+  expect notices(tab) is [shown] and shown.contains(notice)
 }
 
 test "adding a spare doesn't undo what another tab did to the list" {

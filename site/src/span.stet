@@ -3,6 +3,8 @@ import json { Json }
 
 pub type Length = Int where 1 <= it <= 99_999, "Enter a whole number from 1 to 99,999."
 
+pub const max_length = 99_999
+
 pub table Unit | symbol: Str | millimeters: Size {
   meters       | "m"         | 1000
   feet         | "ft"        | 305
@@ -28,6 +30,26 @@ pub fn Span.set_hazard(edit self, hazard: Hazard, is_present: Bool) {
   }
 
   @hazards = Hazard.all.filter(it => if it == hazard { is_present } else { @hazards.has(it) })
+}
+
+// Two spans can't be joined, because this is their length together.
+pub data TooLong { length: Int }
+
+pub fn Span.joined_to(self, next: Span) -> Span {
+  claim fails == (@length + next.length > 99_999)
+  claim if succeeds { result.is_join_of(self, next) }
+
+  sum = @length + next.length
+  Span {
+    length: Length.of(sum) else fail TooLong { length: sum },
+    hazards: Hazard.all.filter(it => @hazards.has(it) or next.hazards.has(it)),
+  }
+}
+
+pub spec fn Span.is_join_of(self, one: Span, other: Span) -> Bool {
+  @length == one.length + other.length and every it: Hazard {
+    @hazards.has(it) == (one.hazards.has(it) or other.hazards.has(it))
+  }
 }
 
 // The millimeters of undisturbed cable that would be as likely to break as this span is.

@@ -3,6 +3,7 @@ import ./bypass { SpareTest }
 import ./cable { Cable }
 import ./job { Job, Repair }
 import ./readings { Conflict, Reading, suspects }
+import ./span { Unit }
 import ./stretch { Stretch }
 
 // A point's name inside a sentence, such as "box 3" or "the cabinet".
@@ -24,8 +25,10 @@ pub fn between(cable: Cable, stretch: Stretch) -> Text {
   "between {place(cable, stretch.from)} and {place(cable, stretch.to)}"
 }
 
+pub fn length(amount: Int, unit: Unit) -> Text { "{amount.with_commas()} {unit.symbol}" }
+
 pub fn distance(cable: Cable, from: Size, to: Size) -> Text {
-  "{cable.distance(from, to).with_commas()} {cable.unit.symbol}"
+  length(cable.distance(from, to), cable.unit)
 }
 
 pub fn way(cable: Cable, from: Size, to: Size) -> Text {
