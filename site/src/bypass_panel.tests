@@ -23,6 +23,25 @@ test "the spares are requested in turn, until one tests good" {
   expect verdict(tab) == "No. Every spare has failed between box 7 and box 8."
 }
 
+test "with no spare listed, she's asked to list them, and isn't told No" {
+  tab = open_tab("/")
+  start_job(tab, 1)
+  record(tab, "open", "continuous")
+  tab.click("Copy a report")
+  expect verdict(tab) == "Not known yet. No spare wire is listed."
+  expect tab.copied() is some(copied) and copied.contains("\nBypass: {verdict(tab)}\n")
+  expect tab.texts(css(".verdict p")) == [
+    "List the cable's spare wires. If it has none, repair or replace the cable from the cabinet to box 1.",
+  ]
+
+  expect tab.count(css(".verdict.no, .verdict.yes")) == 0
+  tab.type("Spare wires in the cable", "Red,")
+  expect verdict(tab) == "Not known yet. Test Red between the cabinet and box 1."
+  record_spare(tab, "Failed")
+  expect verdict(tab) == "No. Every spare has failed between the cabinet and box 1."
+  expect tab.count(css(".verdict.no")) == 1
+}
+
 test "a good test that misses the gap gives no bypass, and one over the whole cable does" {
   tab = open_tab("/")
   find_the_break(tab)
