@@ -65,7 +65,7 @@ pub fn choose(spares: [Text], gap: Stretch, tests: [SpareTest]) -> Bypass {
   claim (result is :use_spare(_)) == (any wire in spares { is_trusted(wire, gap, tests) })
   claim if result is :use_spare(wire) { is_trusted(wire, gap, tests) }
   claim if result is :test_spare(wire) { spares.has(wire) and not failed_inside(wire, gap, tests) }
-  claim (result is :impossible) == (every wire in spares { failed_inside(wire, gap, tests) })
+  claim (result is :impossible) == have_all_failed(spares, gap, tests)
 
   for wire in spares {
     if condition(wire, gap, tests) == :good { return :use_spare(wire) }
@@ -88,6 +88,10 @@ pub spec fn failed_inside(wire: Str, gap: Stretch, tests: [SpareTest]) -> Bool {
   any it in tests {
     it.wire == wire and not it.is_good and gap.from <= it.over.from and it.over.to <= gap.to
   }
+}
+
+pub spec fn have_all_failed(spares: [Text], gap: Stretch, tests: [SpareTest]) -> Bool {
+  not spares.is_empty() and every wire in spares { failed_inside(wire, gap, tests) }
 }
 
 // Whether the wire passed a test over the whole gap, and has no failure inside that test's ends.

@@ -3,7 +3,7 @@
 import json { Json }
 import unicode
 import extra/sortable/moves { Move }
-import ./bypass { Bypass, SpareTest, failed_inside, is_trusted }
+import ./bypass { Bypass, SpareTest, failed_inside, have_all_failed, is_trusted }
 import ./cable { Cable, Place, RoadBox, Timings }
 import ./planner { Candidate }
 import ./readings { Continuity, Reading, clears, explains, was_measured }
@@ -249,7 +249,7 @@ pub fn Job.repair(self, fault: Stretch) -> Repair {
   claim match result.bypass {
     :use_spare(wire) => @spares.has(wire) and is_trusted(wire, result.gap, @spare_tests())
     :test_spare(wire) => @spares.has(wire) and not failed_inside(wire, result.gap, @spare_tests())
-    :impossible => every wire in @spares { failed_inside(wire, result.gap, @spare_tests()) }
+    :impossible => have_all_failed(@spares, result.gap, @spare_tests())
   }
 
   claim every wire in @spares {
@@ -261,6 +261,11 @@ pub fn Job.repair(self, fault: Stretch) -> Repair {
     every taken in @spare_results {
       if taken.wire == wire and taken.lies_within(@cable, result.gap) { taken.is_good }
     }
+  }
+
+  // Another would be to have her replace the cable when no spare has been seen to fail.
+  claim if result.bypass is :impossible {
+    any taken in @spare_results { not taken.is_good }
   }
 
   gap = bypass.gap_around(@cable.survey(), fault)
