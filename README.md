@@ -17,7 +17,7 @@ It opens on an example that you can try at once.
 
 1. Choose **New job**. Under **Describe the cable**, name the boxes, and give each span's length and history.
 2. Under **Find the break**, say where you are, go to the box that's requested, and record what the meter shows each way. **Why this box?** compares it with the others. You can test at another box, or mark one unreachable.
-3. Once the span is found, test the spare wire that the page asks for. **Copy a report** gives the findings and every test as text.
+3. Once the span is found, list the cable's spare wires if you haven't, and test the one that the page asks for. **Copy a report** gives the findings and every test as text.
 
 The job is saved in the browser as you go. What you type in a field is saved when you leave it or press Enter, and a test when you record it. Undo lasts until a reload, or until another tab changes the job.
 
@@ -39,7 +39,7 @@ These are proved of the job's own functions, which are the ones that the page ca
 | **The plan uses the cable as it's described:** the weights given above, the walk at her pace, and the time to open and test each box. | `span`, `cable` |
 | **Results are reported as unexplained just when no one break fits them all.** The report names one or two recorded results that are enough to show it. | `readings`, `search`, `job` |
 | **The search ends with exactly the spans that fit the results,** and only once no reachable box could divide them. | `search`, `job` |
-| **A bypass uses only a listed spare with a good test over the whole gap,** and with no failed test inside the gap or inside that good test. If there's such a spare, there is a bypass. The answer is "No" just when every listed spare has failed inside the gap, and a spare that has isn't requested again. | `bypass`, `job` |
+| **A bypass uses only a listed spare with a good test over the whole gap,** and with no failed test inside the gap or inside that good test. If there's such a spare, there is a bypass. The answer is "No" just when there are listed spares and every one has failed inside the gap, and a spare that has isn't requested again. With none listed, she's asked to list them. | `bypass`, `job`, `words` |
 | **A spare that's added is listed until it's taken off,** and no edit gives one wire two spellings. | `job`, `job_edits` |
 | **Removing a box never changes the length of cable between two places that remain, and never loses a hazard.** Its two spans become one, with their lengths added and each hazard that either had. It's refused just when that length would pass 99,999, and then nothing changes. | `span`, `cable`, `job_edits` |
 | **Recording a result or editing the cable keeps the other results.** A result goes only if it or its box is removed, and removing a box never forgets that a spare failed. Only moving a box changes the boxes' order. She's moved only by recording a result, saying where she is, or removing the box that she's at. | `job`, `job_edits` |

@@ -31,7 +31,7 @@ test "tests over parts of the gap don't, even if they meet" {
 test "each spare is tried in turn until none is left" {
   expect choose(spares, gap, [failed("orange", 3, 5)]) == :test_spare("blue")
   expect choose(spares, gap, [failed("orange", 3, 5), failed("blue", 4, 5)]) == :impossible
-  expect choose([], gap, []) == :impossible
+  expect choose([], gap, []) == :list_spares
 }
 
 test "a failure over more than the gap may lie outside it" {

@@ -31,7 +31,7 @@ pub view BypassPanel(job: Job, fault: Stretch) {
           <SpareForm job={job} suggested={wire} gap={@repair.gap}/>
         </details>
       }
-      :impossible => {}
+      :list_spares | :impossible => {}
     }
     <SparesField spares={job.spares}/>
   </section>
@@ -55,6 +55,10 @@ view Verdict(job: Job, repair: Repair) {
         :test_spare(_) => {
           "Strap it to ground at one end, and meter it from the other. "
           "It's good if it reads continuous, and then open once the strap is off."
+        }
+        :list_spares => {
+          "List the cable's spare wires. "
+          "If it has none, repair or replace the cable from {from} to {to}."
         }
         :impossible => "Repair or replace the cable from {from} to {to}."
       }

@@ -249,6 +249,7 @@ pub fn Job.repair(self, fault: Stretch) -> Repair {
   claim match result.bypass {
     :use_spare(wire) => @spares.has(wire) and is_trusted(wire, result.gap, @spare_tests())
     :test_spare(wire) => @spares.has(wire) and not failed_inside(wire, result.gap, @spare_tests())
+    :list_spares => @spares.is_empty()
     :impossible => have_all_failed(@spares, result.gap, @spare_tests())
   }
 

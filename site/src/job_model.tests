@@ -207,7 +207,9 @@ fn compare_repair(job: Job, book: Notebook, fault: Stretch) {
   while not book.can_reach(to) { to += 1 }
   repair = job.repair(fault)
   expect repair.gap == Stretch { from, to }
-  if book.spares.first_where(it => book.has_passed(it, from, to)) is some(wire) {
+  if book.spares.is_empty() {
+    expect repair.bypass == :list_spares
+  } else if book.spares.first_where(it => book.has_passed(it, from, to)) is some(wire) {
     expect repair.bypass == :use_spare(wire)
   } else if book.spares.first_where(it => not book.has_failed(it, from, to)) is some(wire) {
     expect repair.bypass == :test_spare(wire)

@@ -34,7 +34,7 @@ test "with no box to test, the page doesn't claim to have found a break" {
   start_job(tab, 1)
   skip(tab)
   expect advice(tab) == "Any break is between the cabinet and the button"
-  expect verdict(tab) == "No. No spare wire is listed."
+  expect verdict(tab) == "Not known yet. No spare wire is listed."
   tab.click("Describe the cable")
   tab.click("Remove box 1")
   expect chances(tab) == "100%"

@@ -79,11 +79,13 @@ pub fn spare_test(cable: Cable, taken: SpareTest) -> Text {
 }
 
 pub fn verdict(job: Job, repair: Repair) -> Text {
+  claim result.starts_with("No.") == (repair.bypass is :impossible)
+
   gap = between(job.cable, repair.gap)
   match repair.bypass {
     :use_spare(wire) => "Yes. {wire} tested good {gap}."
     :test_spare(wire) => "Not known yet. Test {wire} {gap}."
-    :impossible if job.spares.is_empty() => "No. No spare wire is listed."
+    :list_spares => "Not known yet. No spare wire is listed."
     :impossible => "No. Every spare has failed {gap}."
   }
 }
