@@ -1,5 +1,5 @@
 import test_tabs { BrowserTab, css, open_tab, wait }
-import ./steps { find_the_break, record, record_at, record_spare, start_job }
+import ./steps { chances, find_the_break, record, record_at, record_spare, start_job }
 
 with test_tabs
 
@@ -74,6 +74,30 @@ test "results that disagree are flagged at their own boxes" {
   record_at(tab, "Box 5 · Mill St corner", "open", "continuous")
   expect is_at_box(tab, tab.bounding_box(css(".doubt", text: "←")).x, 5)
   expect is_at_box(tab, tab.bounding_box(css(".doubt", text: "→")).x, 8)
+}
+
+fn is_all_in_doubt(tab: BrowserTab) -> Bool {
+  tab.texts(css(".span.suspect .chance")) == List.filled(13, "?")
+    and tab.count(css(".span.cleared, .chance svg")) == 0
+}
+
+test "results that disagree put every span in doubt, until one is removed" {
+  tab = open_tab("/")
+  record(tab, "continuous", "open")
+  record_at(tab, "Box 5 · Mill St corner", "open", "continuous")
+  expect is_all_in_doubt(tab)
+  expect tab.texts(css(".flag")) == ["←", "→"] and tab.count(css(".results li")) == 2
+  expect tab.attribute(css("#street"), "aria-label")
+    == "The results conflict, so every span is in doubt. You are at box 5."
+  tab.click("Remove result 2")
+  expect chances(tab) == "- - - - - - - - 6% 21% 63% 8% 1%"
+  expect tab.count(css(".span.cleared .chance svg")) == 8
+}
+
+test "a lone result that's the same both ways puts every span in doubt" {
+  (tab, both) = (open_tab("/"), each("open", "continuous"))
+  record(tab, both, both)
+  expect is_all_in_doubt(tab) and tab.texts(css(".flag")) == ["?"]
 }
 
 test "two results that disagree at one box are flagged as pointing both ways" {
