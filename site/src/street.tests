@@ -1,4 +1,7 @@
+import json
 import test_tabs { BrowserTab, css, open_tab, wait }
+import ./job { BoxResult }
+import ./readings { Continuity }
 import ./steps { chances, find_the_break, record, record_at, record_spare, start_job }
 
 with test_tabs
@@ -98,6 +101,31 @@ test "a lone result that's the same both ways puts every span in doubt" {
   (tab, both) = (open_tab("/"), each("open", "continuous"))
   record(tab, both, both)
   expect is_all_in_doubt(tab) and tab.texts(css(".flag")) == ["?"]
+}
+
+type BoxNumber = Int where 1 <= it <= 3
+type Readings = List<(BoxNumber, Continuity, Continuity)> where it.size <= 3
+
+test "a span is drawn as cleared just if a result cleared it and another is left" (
+  taken: Readings,
+) {
+  var job = Job.blank("", 3, 30, :meters)
+  for (box_id, toward_cabinet, toward_button) in taken {
+    job.record(BoxResult { box_id, toward_cabinet, toward_button })
+  }
+
+  tab = open_tab("/")
+  tab.store(:unsent, "job", json.encode(job))
+  is_cleared = List.filled_by(4, span => {
+    taken.any(((box, before, beyond)) => (if span < box { before } else { beyond }) == :continuous)
+  })
+
+  is_conflict = tab.is_visible("One break can't explain these results")
+  for span, label in tab.texts(css(".chance")) {
+    is_ticked = is_cleared[span] and is_cleared.has(false)
+    expect (tab.count(css(".span.cleared:nth-child({span + 1})")) == 1) == is_ticked
+    expect (label == "?") == (is_conflict and not is_ticked)
+  }
 }
 
 test "two results that disagree at one box are flagged as pointing both ways" {
