@@ -66,7 +66,7 @@ These are proved of the job's own functions, which are the ones that the page ca
 
 ## Other rules that you'd notice
 
-- A result that's open both ways, or continuous both ways, stops the search, as do two that disagree. It goes on once a result is removed.
+- A result that's open both ways, or continuous both ways, stops the search, as do two that disagree. It goes on once a result is removed. If the results leave no span, the drawing shows every span in doubt, with a "?".
 - The gap runs between the nearest places round the fault that can be reached. The cabinet and the button always can be.
 - Two good tests of a spare that meet don't add up to one, since neither passed through the splice between. A good test isn't trusted if the wire also failed inside it.
 - The form for a spare's test follows what's requested until she changes it. Then it keeps her choices, unless that spare or one of those places goes, which clears the whole form.

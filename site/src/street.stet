@@ -65,7 +65,10 @@ fn across(spans: Int, span_count: Size) -> F64 { F64(spans) * 100.0 / F64(span_c
 fn description(job: Job) -> Text {
   suspects = job.suspects()
   standing = "You are at {words.place(job.cable, job.standing_point())}."
-  if suspects.span_count() == 0 { return "No span is still suspect. {standing}" }
+  if suspects.span_count() == 0 {
+    return "The results conflict, so every span is in doubt. {standing}"
+  }
+
   "The cable is suspect {words.between(job.cable, suspects)}. {standing}"
 }
 
@@ -74,7 +77,8 @@ view Spans(job: Job, step: Step) {
   live weights = job.cable.survey().weights
 
   for index, span in job.cable.spans() key index {
-    state: SpanState = if not @suspects.has_span(index) {
+    // If the results clear every span, one of them is wrong, and any span could be the broken one.
+    state: SpanState = if @suspects.span_count() > 0 and not @suspects.has_span(index) {
       :cleared
     } else if step is :found(_) {
       :faulty
