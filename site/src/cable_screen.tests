@@ -1,5 +1,5 @@
 import test_tabs { css, open_tab }
-import ./steps { find_the_break, record, record_spare, verdict }
+import ./steps { find_the_break, lengths, record, record_spare, verdict }
 
 with test_tabs
 
@@ -36,4 +36,22 @@ test "a spare that's found later can be added beside the verdict, and only once"
   expect tab.texts(css(".conditions .badge"))
     == ["Orange: failed", "Blue: failed", "Core 7: not proven"]
   expect verdict(tab) == "Not known yet. Test Core 7 between box 7 and box 8."
+}
+
+test "a length that's refused gets the range, and the old one stands" {
+  tab = open_tab("/")
+  tab.click("Describe the cable")
+  tab.type("Length before box 2", each("12.5", "0", "100000"))
+  tab.press("enter")
+  expect tab.has_text(css("body"), "Length before box 2: Enter a whole number from 1 to 99,999.")
+  expect lengths(tab)[1] == 45 and tab.value("Length before box 2") == "45"
+}
+
+test "minutes that are refused get the range, and the old time stands" {
+  tab = open_tab("/")
+  tab.click("Describe the cable")
+  tab.type("Minutes to test at a box", "-1")
+  tab.click("Find the break")
+  expect tab.has_text(css("body"), "Minutes to test at a box: Enter whole minutes from 0 to 999.")
+  expect tab.texts(css(".costs dt + dd"))[1] == "6 min"
 }
