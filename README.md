@@ -75,6 +75,7 @@ These are proved of the job's own functions, which are the ones that the page ca
 - Results stay with their boxes when the list is reordered. A box is moved together with the span before it. Removing a box removes the tests made there. The exception is a spare's failure, which then runs on to the next place outward.
 - A box that's added brings a span of 30 with it. Removing that box keeps the span's length, as it does for any other, so use Undo to take back a box that was added by mistake.
 - If another tab has just removed a box or changed the list of results, a press that named what was there does nothing, and the page says so and catches up. That goes for every press if the other tab has started a new job, which also clears whatever is half entered. If a saved job has her at a box that has gone, the plan starts from the cabinet.
+- A length is a whole number from 1 to 99,999, and a time is whole minutes from 0 to 999. A field that refuses an entry, even a blank one, says what it takes, and the old value stands.
 - Choosing feet or meters says what the lengths mean, and doesn't convert them.
 - A cable has at most 50 boxes, so that planning stays quick.
 

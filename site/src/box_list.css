@@ -12,8 +12,7 @@
 
 .span-fields { display: flex; flex-wrap: wrap; align-items: center; justify-content: space-between; gap: 0.4rem; }
 .span-fields label { display: flex; align-items: center; gap: 0.5rem; color: var(--muted-foreground); font-size: 0.9rem; }
-.span-fields input { width: 4.75rem; text-align: end; }
-.span-fields input:invalid { border-color: var(--faulty); }
+.span-fields :global(input) { width: 4.75rem; text-align: end; }
 
 .hazards { display: flex; flex-wrap: wrap; gap: 0.3rem; }
 .hazards button { border-radius: 1rem; color: var(--muted-foreground); }

@@ -3,6 +3,7 @@ import icons { Icon }
 import extra/sortable { Sortable }
 import widgets/toasts
 import ./cable { Access, Cable, Place, RoadBox, max_boxes }
+import ./number_fields { NumberField }
 import ./session
 import ./span { Hazard, Length, Span, max_length }
 import ./symbols { HazardIcon }
@@ -79,10 +80,10 @@ view SpanFields(cable: Cable, end: Place, span: Span) {
 
   <div class="span-fields">
     <label>
-      <input
-        inputmode="numeric"
-        aria-label="Length before {name}"
-        value={span.length}
+      <NumberField
+        label="Length before {name}"
+        quantity={:length}
+        number={span.length}
         on.change={change_span(end, it => it.length = value)}
       />
       "{cable.unit.symbol} from {words.place(cable, point - 1)}"
@@ -154,7 +155,6 @@ fn remove_box(id: Int, number: Size) {
 
   length = words.length(joined else return, session.current.cable.unit)
   toasts.show(
-    "Removed box {number} and any tests made there. Its two spans were joined into one of {length}. A spare's failure still counts.",
-    duration: 10s,
+    "Removed box {number} and any tests made there. Its two spans were joined into one of {length}. A spare's failure still counts."
   )
 }

@@ -2,6 +2,7 @@
 import ./box_list { BoxList }
 import ./cable { Minutes, Pace, Timings }
 import ./job { Job }
+import ./number_fields { NumberField }
 import ./session
 import ./span { Hazard, Unit, wet_splice_meters }
 import ./spares_field { SparesField }
@@ -71,7 +72,10 @@ fn change_timings(make_change: pure fn(edit Timings)) {
 }
 
 view MinutesField(label: Str, minutes: Minutes, on.change: Minutes) {
-  <label>{label}<input inputmode="numeric" value={minutes} on.change={on.change(value)}/></label>
+  <label>
+    {label}
+    <NumberField label={label} quantity={:minutes} number={minutes} on.change={on.change(value)}/>
+  </label>
 }
 
 view HowSpansAreJudged() {

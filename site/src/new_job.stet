@@ -1,21 +1,24 @@
 // The dialog that replaces the open job with a new one.
 import widgets/dialog
-import ./cable { max_boxes }
 import ./example
 import ./job { Job }
+import ./number_fields { read_or_explain }
 import ./session
-import ./span { Length, Unit }
+import ./span { Unit }
 
-type BoxCount = Int where 1 <= it <= max_boxes, "Enter a whole number from 1 to 50."
+const count_label = "Boxes between the cabinet and the button"
+const length_label = "A typical span's length"
 
 pub view NewJobDialog(on.start, on.close) {
   var title = ""
-  var box_count: BoxCount? = 12
-  var length: Length? = 40
+  var typed_count = "12"
+  var typed_length = "40"
   var unit = session.current.cable.unit
 
   fn start() {
-    var job = Job.blank(@title, @box_count else return, @length else return, @unit)
+    box_count = read_or_explain(count_label, :box_count, @typed_count) else return
+    length = read_or_explain(length_label, :length, @typed_length) else return
+    var job = Job.blank(@title, box_count, length, @unit)
 
     // How long things take depends on the technician more than on the street.
     timings = session.current.cable.timings
@@ -35,14 +38,9 @@ pub view NewJobDialog(on.start, on.close) {
         <p>"This replaces the job that's open. You'll describe each box and span next."</p>
       </hgroup>
       <label>"Where is the dead button?"<input value={edit @title}/></label>
-      <label>
-        "Boxes between the cabinet and the button"
-        <input inputmode="numeric" required value={edit @box_count}/>
-      </label>
+      <label>{count_label}<input inputmode="numeric" value={edit @typed_count}/></label>
       <div class="columns" style.--column-width="8rem">
-        <label>
-          "A typical span's length"<input inputmode="numeric" required value={edit @length}/>
-        </label>
+        <label>{length_label}<input inputmode="numeric" value={edit @typed_length}/></label>
         <label>
           "Unit"
           <select value={edit @unit}>
