@@ -40,6 +40,15 @@ test "the choice follows where she stands, and half an answer doesn't follow it"
   expect tab.is_disabled("Record result")
 }
 
+test "on a phone, she's asked where she is above the request that it decides" {
+  tab = open_tab("/")
+  tab.resize(390, 800)
+  expect tab.bounding_box("You are at").y < tab.bounding_box(css(".eyebrow", text: "Test next")).y
+  expect advice(tab) == "Box 8 · New hydrant"
+  tab.type("You are at", "Button")
+  expect advice(tab) == "Box 10 · Creek culvert" and tab.texts(css(".costs dt + dd"))[2] == "30 min"
+}
+
 test "an unreachable box is passed over, from wherever she found that out" {
   tab = open_tab("/")
   skip(tab)
