@@ -1,6 +1,6 @@
 // The expected times here come from a separate calculation, made with probabilities.
 import test_tabs { css, open_tab }
-import ./steps { advice, chances, record, record_spare, skip, start_job }
+import ./steps { advice, chances, find_the_break, record, record_spare, skip, start_job }
 
 with test_tabs
 
@@ -47,6 +47,25 @@ test "on a phone, she's asked where she is above the request that it decides" {
   expect advice(tab) == "Box 8 · New hydrant"
   tab.type("You are at", "Button")
   expect advice(tab) == "Box 10 · Creek culvert" and tab.texts(css(".costs dt + dd"))[2] == "30 min"
+}
+
+test "where she is comes just above the advice, or beside its top, at any width and stage" {
+  set_time_limit(120s)
+  tab = open_tab("/")
+  match each("a request", "unreachable boxes", "a fault", "a conflict") {
+    "unreachable boxes" => for _ in 0..3 { skip(tab) }
+    "a fault" => find_the_break(tab)
+    "a conflict" => record(tab, "open", "open")
+    else => {}
+  }
+
+  for width in [340, 390, 959, 960, 1280] {
+    tab.resize(width, 800)
+    (field, card) = (tab.bounding_box("You are at"), tab.bounding_box(css(".advice")))
+    is_just_above = 0.0 < card.y - (field.y + field.height) < 50.0
+    is_beside = field.x > card.x + card.width and 0.0 < field.y - card.y < 60.0
+    expect (width, is_just_above, is_beside) == (width, width < 960, width >= 960)
+  }
 }
 
 test "an unreachable box is passed over, from wherever she found that out" {
