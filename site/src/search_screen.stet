@@ -14,7 +14,8 @@ import ./words
 
 pub view SearchScreen(job: Job, step: Step) {
   <div class="two-columns">
-    <div>
+    <Whereabouts job={job}/>
+    <div class="findings">
       match step {
         :test_next(candidates) => {
           <RequestCard job={job} best={candidates[0]}/>
@@ -28,15 +29,16 @@ pub view SearchScreen(job: Job, step: Step) {
       }
     </div>
     <div>
-      <Whereabouts job={job}/>
+      <UnreachableBoxes job={job}/>
       <ResultsPanel job={job}/>
     </div>
   </div>
   <OtherTestDialog cable={job.cable}/>
 }
 
+// This decides which box is requested, so it comes before the request.
 view Whereabouts(job: Job) {
-  <section class="panel">
+  <section class="panel whereabouts">
     <label>
       "You are at"
       <select value={job.standing_point()} on.change={move_to(job.cable.place_at(value))}>
@@ -45,6 +47,12 @@ view Whereabouts(job: Job) {
         }
       </select>
     </label>
+  </section>
+}
+
+view UnreachableBoxes(job: Job) {
+  if not job.cable.boxes.any(box => box.is_unreachable) { return }
+  <section class="panel">
     for index, box in job.cable.boxes if box.is_unreachable {
       <div class="row">
         <span class="status danger">"Box {index + 1} is unreachable"</span>
