@@ -261,6 +261,23 @@ test "a box's spans are joined, or not, at the lengths that another tab has give
   expect notices(tab) is [shown] and shown.contains(notice)
 }
 
+test "an answer about a span isn't given to the longer one that another tab has made of it" {
+  (gone, end) = each((8, "box 8"), (8, "box 9"), (12, "the button"))
+  tab = open_tab("/")
+  tab.type("You are at", "Button")
+  tab.click("Describe the cable")
+  change_unheard(tab, job => job.remove_box(gone))
+  others_save = tab.stored(:unsent, "job")
+  if each(false, true) {
+    tab.click("Flooding before {end}")
+  } else {
+    tab.type("Length before {end}", "20")
+    tab.press("enter")
+  }
+
+  expect tab.stored(:unsent, "job") == others_save and tab.is_visible(refusal)
+}
+
 test "adding a spare doesn't undo what another tab did to the list" {
   tab = open_tab("/")
   find_the_break(tab)
