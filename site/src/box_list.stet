@@ -76,7 +76,7 @@ view BoxRow(cable: Cable, box: RoadBox) {
 // `end` is the place that the span leads to, coming from the cabinet.
 view SpanFields(cable: Cable, end: Place, span: Span) {
   point = cable.point_of(end) else return
-  name = words.place(cable, point)
+  (start, name) = (cable.place_at(point - 1), words.place(cable, point))
 
   <div class="span-fields">
     <label>
@@ -84,7 +84,7 @@ view SpanFields(cable: Cable, end: Place, span: Span) {
         label="Length before {name}"
         quantity={:length}
         number={span.length}
-        on.change={change_span(end, it => it.length = value)}
+        on.change={change_span(start, end, it => it.length = value)}
       />
       "{cable.unit.symbol} from {words.place(cable, point - 1)}"
     </label>
@@ -95,7 +95,7 @@ view SpanFields(cable: Cable, end: Place, span: Span) {
           class="small"
           aria-label="{hazard.label} before {name}"
           aria-pressed={is_present}
-          on.click={change_span(end, it => it.set_hazard(hazard, not is_present))}
+          on.click={change_span(start, end, it => it.set_hazard(hazard, not is_present))}
         >
           <HazardIcon hazard={hazard}/>{hazard.label}
         </button>
@@ -133,11 +133,15 @@ fn change_box(id: Int, make_change: pure fn(edit RoadBox)) {
   session.change(it => it.change_box(id, make_change))
 }
 
-fn change_span(end: Place, make_change: pure fn(edit Span)) {
-  match end {
-    :box(id) => change_box(id, box => make_change(edit box.span))
-    else => session.change(it => it.change_last_span(make_change))
-  }
+fn change_span(start: Place, end: Place, make_change: pure fn(edit Span)) {
+  session.change(it => {
+    // If another tab has removed the box at its start, the span is now part of a longer one.
+    if not it.cable.has(start) { return }
+    match end {
+      :box(id) => it.change_box(id, box => make_change(edit box.span))
+      else => it.change_last_span(make_change)
+    }
+  })
 }
 
 fn remove_box(id: Int, number: Size) {
