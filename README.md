@@ -4,12 +4,10 @@ A pedestrian button is dead, and its buried cable passes through a dozen roadsid
 
 It runs in the browser with no server, and is written in Stet. Stet's pages are experimental, and this one has been tried only in Chromium.
 
-## Open questions for the owner
+## What it assumes
 
-- **Is this the test that your crews make?** The brief doesn't name one. Here the button's wire is strapped to ground at both ends, and each half is metered to ground at a box. That needs a ground at each box, and finds an open wire but not a short. No technician has reviewed the instructions.
-- **Are the hazards weighed fairly?** A span's chance follows its length. Digging counts as 300 m more, an old splice as 150 m, flooding as 100 m, and a flooded splice as a further 150 m. These are guesses, kept in `span.stet`. They change the order of the tests, and never which spans are cleared.
-- **Should a spare's failure outlast a box that it was tested from?** Here it does. If it went with the box, as other tests do, the page could offer a wire that's known to be broken as a bypass. The cost is that the list and the report then give it a wider stretch than was metered. It can still be removed by hand.
-- **Should a spare be doubted if it takes three of its tests to show a contradiction?** Say that it's good from box 5 to 8 and from 7 to 10, but failed from 6 to 9. Here it's offered for the gap from 7 to 8, since neither good test takes in the whole failure. The page could ask for another test instead.
+- **The test finds an open wire, and not a short.** The button's wire is strapped to ground at both ends, and each half is metered to ground at a box. That needs a ground at each box. **No technician has reviewed the instructions.**
+- **The hazards' weights are rules of thumb.** A span's chance follows its length. Digging counts as 300 m more, an old splice as 150 m, flooding as 100 m, and a flooded splice as a further 150 m. They change the order of the tests, and never which spans are cleared.
 
 ## Using it
 
@@ -48,11 +46,11 @@ These are proved of the job's own functions, which are the ones that the page ca
 
 - They start from the job as it's held, and end at its answers. No claim says what a form passes in, or what a view draws.
 - New job, Undo, Redo and another tab's save each replace the whole job, so the rules about edits don't cover them.
-- The expected time is an average by the spans' weights, which are guesses. The walk to each box is rounded down to a second, and its claim reads the same table of paces as the code.
+- The expected time is an average by the spans' weights, which are rules of thumb. The walk to each box is rounded down to a second, and its claim reads the same table of paces as the code.
 
 ## What's only tested
 
-- The page itself: that the forms record what was entered, and that the words, table, drawing and report show what the rules worked out, with their rounding.
+- The page itself: that the forms record what was entered, that a number is read as it's written or refused with its range, and that the words, table, drawing and report show what the rules worked out, with their rounding.
 - That a moved box lands where it's dropped, that changes to boxes, spans and timings take effect, that a spare is listed only once and goes when it's taken off, and that a box's id isn't used again.
 - Saving, Undo, the keyboard, fitting a phone, and two tabs at once, even if one missed the other's change or new job. Killing the browser is only imitated in the tests, and was tried by hand.
 - That nothing panics or overflows, which is tried with random presses and with the largest figures that the fields take.
@@ -68,11 +66,12 @@ These are proved of the job's own functions, which are the ones that the page ca
 
 - A result that's open both ways, or continuous both ways, stops the search, as do two that disagree. It goes on once a result is removed. If the results leave no span, the drawing shows every span in doubt, with a "?".
 - The gap runs between the nearest places round the fault that can be reached. The cabinet and the button always can be.
-- Two good tests of a spare that meet don't add up to one, since neither passed through the splice between. A good test isn't trusted if the wire also failed inside it.
+- Two good tests of a spare that meet don't add up to one, since neither passed through the splice between.
+- A good test of a spare is doubted only by a failure that lies wholly inside it. A contradiction that takes three tests to show isn't noticed: a spare that's good from box 5 to 8 and from 7 to 10, but failed from 6 to 9, is offered for the gap from 7 to 8.
 - The form for a spare's test follows what's requested until she changes it. Then it keeps her choices, unless that spare or one of those places goes, which clears the whole form.
 - Spares' names that differ only in case, or in the spaces round them, are one wire. Any other change of name makes a new wire, with no tests.
 - The expected time leaves out fitting the straps, testing spares, the repair and the walk back. Each box in a lane needs its own closure.
-- Results stay with their boxes when the list is reordered. A box is moved together with the span before it. Removing a box removes the tests made there. The exception is a spare's failure, which then runs on to the next place outward.
+- Results stay with their boxes when the list is reordered. A box is moved together with the span before it. Removing a box removes the tests made there. The exception is a spare's failure, which then runs on to the next place outward, so that a broken wire isn't offered as a bypass. The list and the report give it that wider stretch, and it can still be removed by hand.
 - A box that's added brings a span of 30 with it. Removing that box keeps the span's length, as it does for any other, so use Undo to take back a box that was added by mistake.
 - If another tab has just removed a box or changed the list of results, a press that named what was there does nothing, and the page says so and catches up. That goes for every press if the other tab has started a new job, which also clears whatever is half entered. If a saved job has her at a box that has gone, the plan starts from the cabinet.
 - A length is a whole number from 1 to 99,999, and a time is whole minutes from 0 to 999. A field that refuses an entry, even a blank one, says what it takes, and the old value stands.
@@ -81,7 +80,7 @@ These are proved of the job's own functions, which are the ones that the page ca
 
 ## The code
 
-The rules are in the files above, with `span`, `stretch`, `survey` and `least_cost`. `session` holds the saved job, `words` and `report` put it into sentences, and `app` is the top of the views.
+The rules are in the files above, with `stretch`, `survey` and `least_cost`. `quantity` reads the numbers that she types, `session` holds the saved job, `words` and `report` put it into sentences, and `app` is the top of the views.
 
 The page uses Stet's look, data table, sortable list, tabs, dialogs, menus, toasts, tooltips, MultiSelect, icons and undo. It leaves out two parts that might have fitted:
 
