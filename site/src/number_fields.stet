@@ -16,12 +16,11 @@ pub fn read_or_explain(label: Str, quantity: Quantity, typed: Str) -> Int? {
 }
 
 // After an entry that's refused, the field shows the old number again.
-pub view NumberField(label: Str, quantity: Quantity, number: Int, on.change: Int, ...input) {
+pub view NumberField(label: Str, quantity: Quantity, number: Int, on.change: Int) {
   <input
     inputmode="numeric"
     aria-label={label}
     value="{number}"
     on.change={on.change(read_or_explain(label, quantity, value) else return)}
-    ...
   />
 }
