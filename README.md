@@ -24,6 +24,21 @@ The job is saved in the browser as you go. What you type in a field is saved whe
     stet prove
     stet release        # writes the site to site/dist
 
+## The bypass
+
+The page plans a bypass at every stage, unless one break can't explain the results. A bypass is a listed spare and two reachable ends, with every suspect span between them. A failure that lies wholly between the ends rules the spare out for them, and one good test that covers them and isn't doubted proves it.
+
+**Its time** is the sum of:
+
+- the walk from where she stands to its nearer end, and on to the other;
+- a splice at each end, which starts at 10 minutes, also in a job that was saved before;
+- each end's extra minutes for a lid or a lane, except at the box that she's at, if that has a result and so is open;
+- one test and one more walk between the ends, if the spare isn't yet proven.
+
+**The one that's proposed** is the quickest that's proven, or if there's none, the quickest that isn't ruled out. A tie goes to the shortest length of cable, then to the one nearer the cabinet, then to the spare listed first. The page says which ends need a lane closed or a lid freed, and why the ends are wider than the fault, if they are. The badges, the form for a spare's test and the drawing follow those ends.
+
+**While a test is still requested,** the verdict is under **Bypass it now?** That's folded shut, unless the requested box is in a lane or has a buried lid, or the verdict is "Yes". The page never says "No" there, or to repair the cable, since a shorter bypass may yet work. A spare's test never clears a span or changes the request.
+
 ## The rules that it keeps
 
 These are proved of the job's own functions, which are the ones that the page calls, for every call that returns.
