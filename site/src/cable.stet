@@ -26,6 +26,7 @@ pub data Timings is Json {
   testing: Minutes = 6,
   freeing_lid: Minutes = 10,
   closing_lane: Minutes = 25,
+  splicing: Minutes = 10,
 }
 
 pub data RoadBox is Json {

@@ -64,6 +64,11 @@ view TimingFields(timings: Timings) {
       minutes={timings.closing_lane}
       on.change={change_timings(it => it.closing_lane = value)}
     />
+    <MinutesField
+      label="Minutes to splice a spare at one end"
+      minutes={timings.splicing}
+      on.change={change_timings(it => it.splicing = value)}
+    />
   </section>
 }
 

@@ -10,6 +10,7 @@ table Field    | label: Str                                 | least: Int | most:
   testing      | "Minutes to test at a box"                 | 0          | 999
   freeing_lid  | "Extra minutes to free a lid"              | 0          | 999
   closing_lane | "Extra minutes to close a lane"            | 0          | 999
+  splicing     | "Minutes to splice a spare at one end"     | 0          | 999
   box_count    | "Boxes between the cabinet and the button" | 1          | 50
   new_length   | "A typical span's length"                  | 1          | 99_999
 }
