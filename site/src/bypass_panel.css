@@ -10,6 +10,7 @@ h2 { outline: none; }
 .verdict.yes { --tone: var(--cleared); }
 .verdict.no { --tone: var(--faulty); }
 .verdict strong { font-size: 1.1rem; }
+.verdict .time { font-weight: 600; }
 .verdict p { margin: 0.2rem 0 0; }
 
 details { padding-bottom: 0; border: 0; }

@@ -47,6 +47,12 @@ view Verdict(job: Job, repair: Repair) {
     role="status"
   >
     <strong>{words.verdict(job, repair)}</strong>
+    if words.bypass_time(repair) is some(time) {
+      <p>
+        <span class="time">{time}</span>" "
+        <span class="obstacles">{words.obstacles(job, repair.gap)}</span>
+      </p>
+    }
     <p>
       match repair.bypass {
         :use_spare(

@@ -232,7 +232,7 @@ pub fn Cable.survey(self) -> Survey {
 }
 
 // She walks along the cable at her pace. The time is rounded down to a second.
-spec fn Cable.walk_to(self, point: Size) -> Int {
+pub spec fn Cable.walk_to(self, point: Size) -> Int {
   opaque
 
   to_box = @boxes[..min(point, @boxes.size)].sum(box => box.span.length)

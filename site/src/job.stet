@@ -4,14 +4,16 @@ import json { Json }
 import unicode
 import extra/sortable/moves { Move }
 import ./bypass { Bypass, SpareTest, failed_inside, have_all_failed, is_trusted }
-import ./cable { Cable, Place, RoadBox, Timings }
+import ./cable { Access, Cable, Place, RoadBox, Timings }
 import ./planner { Candidate }
 import ./readings { Continuity, Reading, clears, explains, was_measured }
 import ./search { Step, are_ranked, is_final_answer }
 import ./span { Length, Span, Unit }
 import ./stretch { Stretch }
+import ./survey { Survey }
 
 part job_edits
+part bypass_time
 
 pub data BoxResult is Json { box_id: Int, toward_cabinet: Continuity, toward_button: Continuity }
 
@@ -87,7 +89,8 @@ spec fn is_no_respelling(one: Str, other: Str) -> Bool {
   one == other or unicode.name_key(one) != unicode.name_key(other)
 }
 
-pub data Repair { gap: Stretch, bypass: Bypass }
+// There's a time just if a spare is proposed.
+pub data Repair { gap: Stretch, bypass: Bypass, seconds: Int? }
 
 pub fn Job.new(title: Str, cable: Cable, spares: List<Text>) -> Job { Job { title, cable, spares } }
 
@@ -269,8 +272,21 @@ pub fn Job.repair(self, fault: Stretch) -> Repair {
     any taken in @spare_results { not taken.is_good }
   }
 
-  gap = bypass.gap_around(@cable.survey(), fault)
-  Repair { gap, bypass: bypass.choose(@spares, gap, @spare_tests()) }
+  claim match result.bypass {
+    :use_spare(_) => result.seconds == @stated_seconds(result.gap, true)
+    :test_spare(_) => result.seconds == @stated_seconds(result.gap, false)
+    else => result.seconds is none
+  }
+
+  survey = @cable.survey()
+  gap = bypass.gap_around(survey, fault)
+  chosen = bypass.choose(@spares, gap, @spare_tests())
+  seconds = match chosen {
+    :use_spare(_) | :test_spare(_) => some(@bypass_seconds(survey, gap, chosen is :use_spare(_)))
+    else => none
+  }
+
+  Repair { gap, bypass: chosen, seconds }
 }
 
 spec fn SpareResult.lies_within(self, cable: Cable, gap: Stretch) -> Bool {

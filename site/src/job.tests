@@ -52,7 +52,8 @@ test "a spare's failure still counts once a box at its end is unreachable" {
 test "a spare can be tested from either end" {
   var job = broken_between_7_and_8()
   job.record_spare(SpareResult { wire: "Blue", from: :box(8), to: :box(7), is_good: true })
-  expect job.repair(fault) == Repair { gap: fault, bypass: :use_spare("Blue") }
+  expect job.repair(fault)
+    == Repair { gap: fault, bypass: :use_spare("Blue"), seconds: 60 + 20 * 60 }
 }
 
 test "losing a box at the gap's end widens the gap, and the old test no longer covers it" {
@@ -60,8 +61,11 @@ test "losing a box at the gap's end widens the gap, and the old test no longer c
   job.record_spare(SpareResult { wire: "Blue", from: :box(7), to: :box(8), is_good: true })
   job.set_unreachable(8, true)
   expect job.step() == :found(fault)
-  expect job.repair(fault)
-    == Repair { gap: Stretch { from: 7, to: 9 }, bypass: :test_spare("Orange") }
+  expect job.repair(fault) == Repair {
+    gap: Stretch { from: 7, to: 9 },
+    bypass: :test_spare("Orange"),
+    seconds: 2 * 105 + 51 * 60,
+  }
 }
 
 test "a spare that's taken off the list and typed again keeps its failure" {

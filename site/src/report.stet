@@ -1,5 +1,5 @@
 // The job in plain text, to paste into a work order or to hand to the next shift.
-import ./job { Job }
+import ./job { Job, Repair }
 import ./words
 
 pub fn write(job: Job) -> Text {
@@ -13,13 +13,16 @@ fn findings(job: Job) -> List<Text> {
       "Still suspect {words.between(job.cable, job.suspects())}.",
       "Test next: {words.title(job.cable, candidates[0].box)}",
     ]
-    :found(fault) => [
-      "{words.finding(job, fault)}.",
-      "{words.extent(job.cable, fault)}.",
-      "Bypass: {words.verdict(job, job.repair(fault))}",
-    ]
+    :found(fault) => ["{words.finding(job, fault)}.", "{words.extent(job.cable, fault)}."]
+      + bypass(job, job.repair(fault))
     :unexplained(conflict) => ["One break can't explain these results.", words.conflict(conflict)]
   }
+}
+
+fn bypass(job: Job, repair: Repair) -> List<Text> {
+  var lines: List<Text> = ["Bypass: {words.verdict(job, repair)}"]
+  if words.bypass_time(repair) is some(time) { lines.push(time) }
+  lines
 }
 
 fn evidence(job: Job) -> List<Text> {

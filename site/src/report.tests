@@ -13,6 +13,7 @@ test "the report of a finished job has the fault, the bypass and every test" {
     The break is between box 7 and box 8.
     Box 7 · Bakery → Box 8 · New hydrant, 60 m of cable.
     Bypass: Yes. Orange tested good between box 7 and box 8.
+    About 21 min.
     - Box 8 · New hydrant: Open to the cabinet, continuous to the button
     - Box 7 · Bakery: Continuous to the cabinet, open to the button
     - Spare Orange: Good between box 7 and box 8
@@ -62,6 +63,7 @@ test "a job that's finished with no box to test has a report too" {
     Any break is between the cabinet and the button.
     Cabinet → Button, 80 m of cable.
     Bypass: Yes. Core 7 tested good between the cabinet and the button.
+    About 21 min.
     - Spare Core 7: Good between the cabinet and the button
     - Box 1: Unreachable
     """

@@ -19,12 +19,28 @@ pub fn find_the_break(tab: BrowserTab) {
   record(tab, "continuous", "open")
 }
 
+// In the example job, two tests leave the spans between boxes 8 and 10, and she's at box 10.
+pub fn narrow(tab: BrowserTab) {
+  record(tab, "continuous", "open")
+  record(tab, "open", "continuous")
+}
+
 pub fn record_spare(tab: BrowserTab, outcome: Str) {
   tab.type("Outcome", outcome)
   tab.click("Record spare")
 }
 
 pub fn verdict(tab: BrowserTab) -> Text { tab.texts(css(".verdict strong")).join("") }
+
+pub fn bypass_time(tab: BrowserTab) -> Text { tab.texts(css(".verdict .time")).join("") }
+
+pub fn obstacles(tab: BrowserTab) -> Text { tab.texts(css(".verdict .obstacles")).join("") }
+
+pub fn set_minutes(tab: BrowserTab, label: Str, minutes: Int) {
+  tab.click("Describe the cable")
+  tab.type(label, "{minutes}")
+  tab.click("Find the break")
+}
 
 pub fn start_job(tab: BrowserTab, box_count: Int) {
   tab.click("New job")

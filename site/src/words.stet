@@ -90,6 +90,22 @@ pub fn verdict(job: Job, repair: Repair) -> Text {
   }
 }
 
+pub fn bypass_time(repair: Repair) -> Text? {
+  time = minutes(try repair.seconds)
+  if repair.bypass is :use_spare(_) { "About {time}." } else { "About {time} if the spare passes." }
+}
+
+// What has to be done before she can splice at the two ends.
+pub fn obstacles(job: Job, ends: Stretch) -> Text {
+  sentences = [ends.from, ends.to].filter_map(end => match job.access_for_splice(end) {
+    :sidewalk => none
+    :buried => some("There's a lid to free at {place(job.cable, end)}.")
+    :in_lane => some("There's a lane to close at {place(job.cable, end)}.")
+  })
+
+  if sentences.is_empty() { "There's no lane to close or lid to free." } else { sentences.join(" ") }
+}
+
 pub fn minutes(seconds: Int) -> Text {
   if 0 < seconds < 30 { "<1 min" } else { "{((seconds + 30) / 60).with_commas()} min" }
 }

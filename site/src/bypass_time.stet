@@ -1,0 +1,58 @@
+// How long it takes to put in a bypass, from where she stands.
+part of job
+
+// What she has to get past to splice at this point. It's :sidewalk if there's nothing.
+pub fn Job.access_for_splice(self, point: Size) -> Access {
+  claim (result == :in_lane) == @has_to_open(point, :in_lane)
+  claim (result == :buried) == @has_to_open(point, :buried)
+
+  box = @cable.box_at(point) else return :sidewalk
+  is_open = @standing == :box(box.id) and @results.any(it => it.box_id == box.id)
+  if is_open { :sidewalk } else { box.access }
+}
+
+// The survey is passed in because it's slow to make, and many pairs of ends are timed.
+fn Job.bypass_seconds(self, survey: Survey, ends: Stretch, is_proven: Bool) -> Int {
+  proved require identical(survey, @cable.survey()) and ends.from < ends.to <= @cable.span_count()
+  claim result == @stated_seconds(ends, is_proven)
+
+  (timings, standing) = (@cable.timings, @standing_point())
+  approach = min(survey.walk_seconds(standing, ends.from), survey.walk_seconds(standing, ends.to))
+  crossing = survey.walk_seconds(ends.from, ends.to)
+  opening = timings.minutes_to_open(@access_for_splice(ends.from))
+    + timings.minutes_to_open(@access_for_splice(ends.to))
+  proving = if is_proven { 0 } else { timings.testing * 60 + crossing }
+  approach + crossing + (opening + 2 * timings.splicing) * 60 + proving
+}
+
+// A bypass's time as README.md gives it, apart from the code that works it out.
+pub spec fn Job.stated_seconds(self, ends: Stretch, is_proven: Bool) -> Int {
+  to_nearer_end =
+    min(@stated_walk(@standing_point(), ends.from), @stated_walk(@standing_point(), ends.to))
+  between = @stated_walk(ends.from, ends.to)
+  at_ends = (@stated_minutes_at(ends.from) + @stated_minutes_at(ends.to)) * 60
+  if is_proven {
+    to_nearer_end + between + at_ends
+  } else {
+    to_nearer_end + between + at_ends + @cable.timings.testing * 60 + between
+  }
+}
+
+spec fn Job.stated_walk(self, one: Size, other: Size) -> Int {
+  walk = @cable.walk_to(other) - @cable.walk_to(one)
+  max(walk, -walk)
+}
+
+spec fn Job.stated_minutes_at(self, end: Size) -> Int {
+  lid = if @has_to_open(end, :buried) { @cable.timings.freeing_lid } else { 0 }
+  lane = if @has_to_open(end, :in_lane) { @cable.timings.closing_lane } else { 0 }
+  @cable.timings.splicing + lid + lane
+}
+
+// Whether there's such a box at this point, other than one that she has tested and is still at.
+pub spec fn Job.has_to_open(self, point: Size, access: Access) -> Bool {
+  1 <= point <= @cable.boxes.size
+    and @cable.boxes[point - 1].access == access
+    and not (@cable.is_at(point, @standing)
+      and any taken in @results { @cable.is_at(point, :box(taken.box_id)) })
+}
