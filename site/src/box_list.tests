@@ -163,7 +163,7 @@ test "a bypass is withdrawn when a box at its end becomes unreachable" {
   tab.click("Unreachable: box 7")
   tab.click("Find the break")
   expect advice(tab) == "The break is between box 7 and box 8"
-  expect verdict(tab) == "Not known yet. Test Orange between box 6 and box 8."
+  expect verdict(tab) == "Not known yet. Test Orange between box 5 and box 8."
 }
 
 test "removing a box doesn't turn a spare that failed into a bypass" {

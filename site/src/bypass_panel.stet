@@ -19,16 +19,22 @@ pub view BypassPanel(job: Job, fault: Stretch) {
     if @repair.gap != fault {
       <p>"The gap is wider than the fault, because a box beside it is unreachable."</p>
     }
+    if @repair.ends != @repair.gap {
+      <p>
+        "These wider ends are quicker than a bypass {words.between(job.cable, @repair.gap)}, "
+        "the nearest places that can be reached."
+      </p>
+    }
     <div class="row conditions">
       for wire in job.spares {
-        <ConditionBadge wire={wire} found={condition(wire, @repair.gap, job.spare_tests())}/>
+        <ConditionBadge wire={wire} found={condition(wire, @repair.ends, job.spare_tests())}/>
       }
     </div>
     match @repair.bypass {
       :test_spare(wire) | :use_spare(wire) => {
         <details open={@repair.bypass is :test_spare(_)}>
           <summary>"Record a spare's test"</summary>
-          <SpareForm job={job} suggested={wire} gap={@repair.gap}/>
+          <SpareForm job={job} suggested={wire} ends={@repair.ends} gap={@repair.gap}/>
         </details>
       }
       :list_spares | :impossible => {}
@@ -38,7 +44,7 @@ pub view BypassPanel(job: Job, fault: Stretch) {
 }
 
 view Verdict(job: Job, repair: Repair) {
-  (from, to) = (words.place(job.cable, repair.gap.from), words.place(job.cable, repair.gap.to))
+  (from, to) = (words.place(job.cable, repair.ends.from), words.place(job.cable, repair.ends.to))
 
   <div
     class="verdict"
@@ -50,7 +56,7 @@ view Verdict(job: Job, repair: Repair) {
     if words.bypass_time(repair) is some(time) {
       <p>
         <span class="time">{time}</span>" "
-        <span class="obstacles">{words.obstacles(job, repair.gap)}</span>
+        <span class="obstacles">{words.obstacles(job, repair.ends)}</span>
       </p>
     }
     <p>
@@ -92,14 +98,14 @@ fn Entry.can_be_chosen(self, job: Job) -> Bool {
     )
 }
 
-view SpareForm(job: Job, suggested: Str, gap: Stretch) {
+view SpareForm(job: Job, suggested: Str, ends: Stretch, gap: Stretch) {
   // The form follows the suggestion only until she changes it. After that, following it would
   // record her outcome for a wire or a stretch that she didn't test.
   var own: Entry? = none
   live entry = if @own is some(own) and own.can_be_chosen(job) {
     own
   } else {
-    Entry { wire: suggested, from: job.cable.place_at(gap.from), to: job.cable.place_at(gap.to) }
+    Entry { wire: suggested, from: job.cable.place_at(ends.from), to: job.cable.place_at(ends.to) }
   }
 
   live from = job.cable.point_of(@entry.from) else panic("an entry's ends are on the cable")

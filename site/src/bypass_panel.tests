@@ -1,7 +1,7 @@
 import test_tabs { BrowserTab, css, open_tab }
 import ./steps {
-  find_the_break, record, record_at, record_spare, remove_box, skip, start_job, toggle_unreachable,
-  verdict,
+  find_the_break, record, record_at, record_spare, remove_box, set_minutes, skip, start_job,
+  toggle_unreachable, verdict,
 }
 
 with test_tabs
@@ -72,7 +72,8 @@ test "a spare's test needs two different places that can be reached" {
 }
 
 test "while a box at the gap's end is unreachable, a failure stands and a good test falls short" {
-  (box, gap) = each((7, "box 6 and box 8"), (8, "box 7 and box 9"))
+  // Boxes 6 and 9 are in lanes, so it's quicker to go past them.
+  (box, ends) = each((7, "box 5 and box 8"), (8, "box 7 and box 10"))
   tab = open_tab("/")
   find_the_break(tab)
   record_spare(tab, "Failed")
@@ -80,7 +81,7 @@ test "while a box at the gap's end is unreachable, a failure stands and a good t
   toggle_unreachable(tab, box)
   tab.reload()
   expect tab.texts(css(".conditions .badge")) == ["Orange: failed", "Blue: not proven"]
-  expect verdict(tab) == "Not known yet. Test Blue between {gap}."
+  expect verdict(tab) == "Not known yet. Test Blue between {ends}."
   expect tab.texts(css(".results li span"))[2..]
     == ["Failed between box 7 and box 8", "Good between box 7 and box 8"]
 
@@ -114,6 +115,7 @@ fn entered(tab: BrowserTab) -> List<Text> {
 fn enter_own_test() -> BrowserTab {
   tab = open_tab("/")
   find_the_break(tab)
+  set_minutes(tab, "Extra minutes to close a lane", 0)
   toggle_unreachable(tab, 8)
   tab.type("Spare", "Blue")
   tab.type("Outcome", "Failed")

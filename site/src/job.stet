@@ -14,6 +14,7 @@ import ./survey { Survey }
 
 part job_edits
 part bypass_time
+part repair
 
 pub data BoxResult is Json { box_id: Int, toward_cabinet: Continuity, toward_button: Continuity }
 
@@ -88,9 +89,6 @@ pub spec fn are_spelled_one_way(spares: [Text], tests: [SpareResult]) -> Bool {
 spec fn is_no_respelling(one: Str, other: Str) -> Bool {
   one == other or unicode.name_key(one) != unicode.name_key(other)
 }
-
-// There's a time just if a spare is proposed.
-pub data Repair { gap: Stretch, bypass: Bypass, seconds: Int? }
 
 pub fn Job.new(title: Str, cable: Cable, spares: List<Text>) -> Job { Job { title, cable, spares } }
 
@@ -228,68 +226,4 @@ pub fn Job.suspect_weight(self) -> Int {
 
   left = @suspects()
   @cable.spans()[left.from..left.to].sum(span => Int(span.weight(@cable.unit)))
-}
-
-pub fn Job.repair(self, fault: Stretch) -> Repair {
-  require fault.from < fault.to <= @cable.span_count()
-  claim result.gap.from <= fault.from and fault.to <= result.gap.to <= @cable.span_count()
-
-  // The gap only goes past boxes that can't be reached.
-  claim every box in result.gap.from + 1..=fault.from { @cable.is_unreachable(box) }
-  claim every box in fault.to..result.gap.to { @cable.is_unreachable(box) }
-
-  // Neither the spare's test nor its splices are asked for at an unreachable box.
-  claim not @cable.is_unreachable(result.gap.from) and not @cable.is_unreachable(result.gap.to)
-  claim if result.bypass is :use_spare(wire) {
-    any it in @spare_tests() {
-      it.wire == wire
-        and it.is_good
-        and it.over.from <= result.gap.from
-        and result.gap.to <= it.over.to
-    }
-  }
-
-  claim match result.bypass {
-    :use_spare(wire) => @spares.has(wire) and is_trusted(wire, result.gap, @spare_tests())
-    :test_spare(wire) => @spares.has(wire) and not failed_inside(wire, result.gap, @spare_tests())
-    :list_spares => @spares.is_empty()
-    :impossible => have_all_failed(@spares, result.gap, @spare_tests())
-  }
-
-  claim every wire in @spares {
-    if is_trusted(wire, result.gap, @spare_tests()) { result.bypass is :use_spare(_) }
-  }
-
-  // The harm would be to splice into a wire that she has recorded as failing in the gap.
-  claim if result.bypass is :use_spare(wire) {
-    every taken in @spare_results {
-      if taken.wire == wire and taken.lies_within(@cable, result.gap) { taken.is_good }
-    }
-  }
-
-  // Another would be to have her replace the cable when no spare has been seen to fail.
-  claim if result.bypass is :impossible {
-    any taken in @spare_results { not taken.is_good }
-  }
-
-  claim match result.bypass {
-    :use_spare(_) => result.seconds == @stated_seconds(result.gap, true)
-    :test_spare(_) => result.seconds == @stated_seconds(result.gap, false)
-    else => result.seconds is none
-  }
-
-  survey = @cable.survey()
-  gap = bypass.gap_around(survey, fault)
-  chosen = bypass.choose(@spares, gap, @spare_tests())
-  seconds = match chosen {
-    :use_spare(_) | :test_spare(_) => some(@bypass_seconds(survey, gap, chosen is :use_spare(_)))
-    else => none
-  }
-
-  Repair { gap, bypass: chosen, seconds }
-}
-
-spec fn SpareResult.lies_within(self, cable: Cable, gap: Stretch) -> Bool {
-  (any point in gap.from..=gap.to { cable.is_at(point, @from) })
-    and (any point in gap.from..=gap.to { cable.is_at(point, @to) })
 }

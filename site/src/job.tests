@@ -53,7 +53,7 @@ test "a spare can be tested from either end" {
   var job = broken_between_7_and_8()
   job.record_spare(SpareResult { wire: "Blue", from: :box(8), to: :box(7), is_good: true })
   expect job.repair(fault)
-    == Repair { gap: fault, bypass: :use_spare("Blue"), seconds: 60 + 20 * 60 }
+    == Repair { gap: fault, ends: fault, bypass: :use_spare("Blue"), seconds: 60 + 20 * 60 }
 }
 
 test "losing a box at the gap's end widens the gap, and the old test no longer covers it" {
@@ -63,8 +63,9 @@ test "losing a box at the gap's end widens the gap, and the old test no longer c
   expect job.step() == :found(fault)
   expect job.repair(fault) == Repair {
     gap: Stretch { from: 7, to: 9 },
+    ends: Stretch { from: 7, to: 10 },
     bypass: :test_spare("Orange"),
-    seconds: 2 * 105 + 51 * 60,
+    seconds: 2 * 155 + 26 * 60,
   }
 }
 

@@ -2,7 +2,7 @@
 // The job is saved and read back after each edit, as it is on the page.
 import json
 import extra/sortable/moves { Move }
-import ./cable { Place }
+import ./cable { Access, Place, Timings }
 import ./job { BoxResult, Job, SpareResult }
 import ./readings { Continuity }
 import ./span { Hazard, Length, Span, TooLong }
@@ -20,6 +20,8 @@ type Edit =
   | set_unreachable(box: u8, is_unreachable: Bool)
   | walk(place: u8)
   | describe_span(span: u8, length: Length, hazard: Hazard)
+  | set_access(box: u8, access: Access)
+  | set_timings(Timings)
   | add_box
   | move_box(box: u8, to: u8)
   | remove_box(u8)
@@ -31,6 +33,8 @@ data Notebook {
   // A span is named by the place that it leads to.
   lengths: Map<Place, Int> = Map(),
   hazards: List<(Place, Hazard)> = [],
+  access: Map<Place, Access> = Map(),
+  timings: Timings = Timings {},
   unreachable: List<Place> = [],
   standing: Place = :cabinet,
   results: List<BoxResult> = [],
@@ -75,6 +79,54 @@ fn Notebook.has_failed(self, wire: Str, from: Int, to: Int) -> Bool {
 fn Notebook.has_passed(self, wire: Str, from: Int, to: Int) -> Bool {
   passes = @spare_results.filter(it => it.wire == wire and it.is_good).map(it => @ends(it))
   passes.any(((low, high)) => low <= from and to <= high and not @has_failed(wire, low, high))
+}
+
+fn Notebook.meters(self, from: Int, to: Int) -> Int {
+  @places()[from + 1..to + 1].sum(end => @length(end))
+}
+
+fn Notebook.walk(self, one: Int, other: Int) -> Int {
+  pace = match @timings.pace {
+    :slow => 40
+    :steady => 60
+    :brisk => 80
+  }
+
+  (@meters(0, one) * 60 / pace - @meters(0, other) * 60 / pace).abs()
+}
+
+fn Notebook.bypass_seconds(self, from: Int, to: Int, is_proven: Bool) -> Int {
+  here = @point(@standing)
+  var seconds = min(@walk(here, from), @walk(here, to)) + @walk(from, to)
+  for end in [@places()[from], @places()[to]] {
+    seconds += @timings.splicing * 60
+    if end == @standing and @results.any(it => end == :box(it.box_id)) { continue }
+    if @access.get(end) == :buried { seconds += @timings.freeing_lid * 60 }
+    if @access.get(end) == :in_lane { seconds += @timings.closing_lane * 60 }
+  }
+
+  if is_proven { seconds } else { seconds + @timings.testing * 60 + @walk(from, to) }
+}
+
+// The fields are in the order that decides between two bypasses.
+data Choice { is_unproven: Bool, seconds: Int, meters: Int, from: Int, spare: Int, to: Int }
+
+Choice is Ordered
+
+fn Notebook.bypasses(self, suspects: Stretch) -> List<Choice> {
+  var choices = List<Choice>()
+  for spare, wire in @spares {
+    for from in 0..=suspects.from {
+      for to in suspects.to..@places().size {
+        if not @can_reach(from) or not @can_reach(to) or @has_failed(wire, from, to) { continue }
+        is_proven = @has_passed(wire, from, to)
+        (seconds, meters) = (@bypass_seconds(from, to, is_proven), @meters(from, to))
+        choices.push(Choice { is_unproven: not is_proven, seconds, meters, from, spare, to })
+      }
+    }
+  }
+
+  choices
 }
 
 fn Notebook.cross_out(edit self, id: Int) {
@@ -150,9 +202,19 @@ fn make(change: Edit, broken: u8, edit job: Job, edit book: Notebook) {
       book.lengths[end] = length
       book.hazards.push((end, hazard))
     }
+    :set_access(box, access) => {
+      id = book.id(box) else return
+      job.change_box(id, it => it.access = access)
+      book.access[:box(id)] = access
+    }
+    :set_timings(timings) => {
+      job.change_timings(it => it = timings)
+      book.timings = timings
+    }
     :add_box => {
       id = (book.ids.max() else 0) + 1
       book.lengths[:box(id)] = 30
+      book.access[:box(id)] = :sidewalk
       job.add_box(id, "")
       book.ids.push(id)
     }
@@ -207,15 +269,17 @@ fn compare_repair(job: Job, book: Notebook, fault: Stretch) {
   while not book.can_reach(to) { to += 1 }
   repair = job.repair(fault)
   expect repair.gap == Stretch { from, to }
-  if book.spares.is_empty() {
-    expect repair.bypass == :list_spares
-  } else if book.spares.first_where(it => book.has_passed(it, from, to)) is some(wire) {
-    expect repair.bypass == :use_spare(wire)
-  } else if book.spares.first_where(it => not book.has_failed(it, from, to)) is some(wire) {
-    expect repair.bypass == :test_spare(wire)
-  } else {
-    expect repair.bypass == :impossible
+  if book.bypasses(fault).sorted().first() is some(best) {
+    wire = book.spares[best.spare]
+    expect repair.bypass == if best.is_unproven { :test_spare(wire) } else { :use_spare(wire) }
+    expect repair.ends == Stretch { from: best.from, to: best.to }
+      and repair.seconds == best.seconds
+    return
   }
+
+  expect repair.ends == repair.gap and repair.seconds is none
+  expect book.spares.all(wire => book.has_failed(wire, from, to))
+  expect repair.bypass == if book.spares.is_empty() { :list_spares } else { :impossible }
 }
 
 test "a job agrees with a notebook, through any edits and saves" (edits: Edits, broken: u8) {

@@ -30,6 +30,14 @@ pub fn record_spare(tab: BrowserTab, outcome: Str) {
   tab.click("Record spare")
 }
 
+pub fn record_spare_over(tab: BrowserTab, wire: Str, from: Str, to: Str, outcome: Str) {
+  if not tab.is_visible("Record spare") { tab.click("Record a spare's test") }
+  tab.type("Spare", wire)
+  tab.type("Tested from", from)
+  tab.type("Tested to", to)
+  record_spare(tab, outcome)
+}
+
 pub fn verdict(tab: BrowserTab) -> Text { tab.texts(css(".verdict strong")).join("") }
 
 pub fn bypass_time(tab: BrowserTab) -> Text { tab.texts(css(".verdict .time")).join("") }

@@ -142,7 +142,7 @@ view Advice(job: Job, step: Step) {
     :found(fault) => {
       repair = job.repair(fault)
       if repair.bypass is :use_spare(_) {
-        <Band class="jumper" one={repair.gap.from} other={repair.gap.to} count={count}/>
+        <Band class="jumper" one={repair.ends.from} other={repair.ends.to} count={count}/>
       }
       if fault.span_count() == 1 and not job.results.is_empty() {
         <Flag class="break" label="Break" at={across(fault.from + fault.to, count) / 2.0}/>

@@ -60,15 +60,15 @@ test "on a phone, a long street scrolls to the requested box" {
   expect 0.0 < left(tab, ".target") < 390.0
 }
 
-test "a bypass is drawn and described over the gap, where that's wider than the fault" {
+test "a bypass is drawn and described over its ends, where those are wider than the fault" {
   tab = open_tab("/")
   find_the_break(tab)
   tab.click("Describe the cable")
   for number in [7, 8] { tab.click("Unreachable: box {number}") }
   tab.click("Show me where to test")
   record_spare(tab, "Good")
-  expect is_at_box(tab, left(tab, ".jumper"), 6) and is_at_box(tab, right(tab, ".jumper"), 9)
-  expect tab.has_text(css(".verdict"), "Splice it in at box 6 and at box 9.")
+  expect is_at_box(tab, left(tab, ".jumper"), 5) and is_at_box(tab, right(tab, ".jumper"), 10)
+  expect tab.has_text(css(".verdict"), "Splice it in at box 5 and at box 10.")
 }
 
 test "results that disagree are flagged at their own boxes" {

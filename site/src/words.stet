@@ -81,12 +81,12 @@ pub fn spare_test(cable: Cable, taken: SpareTest) -> Text {
 pub fn verdict(job: Job, repair: Repair) -> Text {
   claim result.starts_with("No.") == (repair.bypass is :impossible)
 
-  gap = between(job.cable, repair.gap)
+  ends = between(job.cable, repair.ends)
   match repair.bypass {
-    :use_spare(wire) => "Yes. {wire} tested good {gap}."
-    :test_spare(wire) => "Not known yet. Test {wire} {gap}."
+    :use_spare(wire) => "Yes. {wire} tested good {ends}."
+    :test_spare(wire) => "Not known yet. Test {wire} {ends}."
     :list_spares => "Not known yet. No spare wire is listed."
-    :impossible => "No. Every spare has failed {gap}."
+    :impossible => "No. Every spare has failed {ends}."
   }
 }
 
@@ -103,7 +103,11 @@ pub fn obstacles(job: Job, ends: Stretch) -> Text {
     :in_lane => some("There's a lane to close at {place(job.cable, end)}.")
   })
 
-  if sentences.is_empty() { "There's no lane to close or lid to free." } else { sentences.join(" ") }
+  if sentences.is_empty() {
+    "There's no lane to close or lid to free."
+  } else {
+    sentences.join(" ")
+  }
 }
 
 pub fn minutes(seconds: Int) -> Text {

@@ -1,0 +1,138 @@
+// Which bypass is proposed, of all that take in the fault.
+part of job
+
+// The gap runs between the nearest places round the fault that can be reached. If no spare is
+// proposed, the ends are the gap's, and there's no time.
+pub data Repair { gap: Stretch, ends: Stretch, bypass: Bypass, seconds: Int? }
+
+// The best spare for one pair of ends.
+data Offer { ends: Stretch, bypass: Bypass, seconds: Int }
+
+pub fn Job.repair(self, fault: Stretch) -> Repair {
+  require fault.from < fault.to <= @cable.span_count()
+  claim result.gap.from <= fault.from and fault.to <= result.gap.to <= @cable.span_count()
+  claim result.ends.covers(result.gap) and result.ends.to <= @cable.span_count()
+
+  // The gap only goes past boxes that can't be reached.
+  claim every box in result.gap.from + 1..=fault.from { @cable.is_unreachable(box) }
+  claim every box in fault.to..result.gap.to { @cable.is_unreachable(box) }
+
+  // Neither the spare's test nor its splices are asked for at an unreachable box.
+  claim not @cable.is_unreachable(result.gap.from) and not @cable.is_unreachable(result.gap.to)
+  claim not @cable.is_unreachable(result.ends.from) and not @cable.is_unreachable(result.ends.to)
+  claim if result.bypass is :use_spare(wire) {
+    any it in @spare_tests() {
+      it.wire == wire
+        and it.is_good
+        and it.over.from <= result.ends.from
+        and result.ends.to <= it.over.to
+    }
+  }
+
+  claim match result.bypass {
+    :use_spare(wire) => @spares.has(wire) and is_trusted(wire, result.ends, @spare_tests())
+    :test_spare(wire) => @spares.has(wire) and not failed_inside(wire, result.ends, @spare_tests())
+    :list_spares => @spares.is_empty()
+    :impossible => have_all_failed(@spares, result.gap, @spare_tests())
+  }
+
+  claim every wire in @spares {
+    if is_trusted(wire, result.gap, @spare_tests()) { result.bypass is :use_spare(_) }
+  }
+
+  claim match result.bypass {
+    :use_spare(_) => result.seconds == @stated_seconds(result.ends, true)
+    :test_spare(_) => result.seconds == @stated_seconds(result.ends, false)
+    else => result.seconds is none and result.ends == result.gap
+  }
+
+  // If the rules allow any bypass, one is proposed, and no other comes before it.
+  claim every from in 0..=fault.from {
+    every to in fault.to..=@cable.span_count() {
+      every wire in @spares {
+        if @allows(wire, Stretch { from, to }) {
+          result.bypass is :use_spare(proposed) | :test_spare(proposed)
+            and @rank(proposed, result.ends) <= @rank(wire, Stretch { from, to })
+        }
+      }
+    }
+  }
+
+  // The harm would be to splice into a wire that she has recorded as failing between the ends.
+  claim if result.bypass is :use_spare(wire) {
+    every taken in @spare_results {
+      if taken.wire == wire and taken.lies_within(@cable, result.ends) { taken.is_good }
+    }
+  }
+
+  // Another would be to have her replace the cable when no spare has been seen to fail.
+  claim if result.bypass is :impossible {
+    any taken in @spare_results { not taken.is_good }
+  }
+
+  gap = bypass.gap_around(@cable.survey(), fault)
+  offers = @offers_around(gap)
+  best = offers.min_by(
+    it => (
+      it.bypass is :test_spare(_),
+      it.seconds,
+      @cable.distance(it.ends.from, it.ends.to),
+      it.ends.from,
+    )
+  )
+  match best {
+    some(offer) => Repair { gap, ends: offer.ends, bypass: offer.bypass, seconds: offer.seconds }
+    none => Repair {
+      gap,
+      ends: gap,
+      bypass: bypass.choose(@spares, gap, @spare_tests()),
+      seconds: none,
+    }
+  }
+}
+
+// An offer for each pair of ends that takes in the gap and has a spare that isn't ruled out.
+fn Job.offers_around(self, gap: Stretch) -> List<Offer> {
+  require gap.from < gap.to <= @cable.span_count()
+
+  (survey, tests) = (@cable.survey(), @spare_tests())
+  var offers = List<Offer>()
+  for from in 0..=gap.from {
+    for to in gap.to..=@cable.span_count() {
+      if @cable.is_unreachable(from) or @cable.is_unreachable(to) { continue }
+      ends = Stretch { from, to }
+      chosen = bypass.choose(@spares, ends, tests)
+      if chosen is :use_spare(_) | :test_spare(_) {
+        seconds = @bypass_seconds(survey, ends, chosen is :use_spare(_))
+        offers.push(Offer { ends, bypass: chosen, seconds })
+      }
+    }
+  }
+
+  offers
+}
+
+spec fn Job.allows(self, wire: Str, ends: Stretch) -> Bool {
+  not @cable.is_unreachable(ends.from)
+    and not @cable.is_unreachable(ends.to)
+    and not failed_inside(wire, ends, @spare_tests())
+}
+
+// Bypasses go in this order: proven, quickest, shortest, nearest the cabinet, and first listed.
+spec fn Job.rank(self, wire: Str, ends: Stretch) -> (Bool, Int, Int, Int, Int) {
+  require ends.from < ends.to <= @cable.span_count()
+
+  is_proven = is_trusted(wire, ends, @spare_tests())
+  (
+    not is_proven,
+    @stated_seconds(ends, is_proven),
+    @cable.spans()[ends.from..ends.to].sum(span => Int(span.length)),
+    ends.from,
+    @spares.find(wire) else @spares.size,
+  )
+}
+
+spec fn SpareResult.lies_within(self, cable: Cable, gap: Stretch) -> Bool {
+  (any point in gap.from..=gap.to { cable.is_at(point, @from) })
+    and (any point in gap.from..=gap.to { cable.is_at(point, @to) })
+}
