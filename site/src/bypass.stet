@@ -7,7 +7,13 @@ pub data SpareTest { wire: Text, over: Stretch, is_good: Bool }
 // What's known of one spare across the gap.
 pub type Condition = good | failed | unproven
 
-pub type Bypass = use_spare(wire: Text) | test_spare(wire: Text) | list_spares | impossible
+pub type Bypass =
+  | use_spare(wire: Text)
+  | test_spare(wire: Text)
+  | list_spares
+  // Every spare has failed, but the search isn't over, so a shorter bypass may yet work.
+  | find_span_first
+  | impossible
 
 // A splice can be made at either end of the cable, and in any box that can be reached.
 pub fn can_splice(survey: Survey, point: Size) -> Bool {
@@ -66,6 +72,7 @@ pub fn choose(spares: [Text], gap: Stretch, tests: [SpareTest]) -> Bypass {
   claim if result is :use_spare(wire) { is_trusted(wire, gap, tests) }
   claim if result is :test_spare(wire) { spares.has(wire) and not failed_inside(wire, gap, tests) }
   claim (result is :list_spares) == spares.is_empty()
+  claim result is not :find_span_first
   claim (result is :impossible) == have_all_failed(spares, gap, tests)
 
   if spares.is_empty() { return :list_spares }

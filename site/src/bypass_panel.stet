@@ -37,7 +37,7 @@ pub view BypassPanel(job: Job, fault: Stretch) {
           <SpareForm job={job} suggested={wire} ends={@repair.ends} gap={@repair.gap}/>
         </details>
       }
-      :list_spares | :impossible => {}
+      :list_spares | :find_span_first | :impossible => {}
     }
     <SparesField spares={job.spares}/>
   </section>
@@ -72,6 +72,7 @@ view Verdict(job: Job, repair: Repair) {
           "List the cable's spare wires. "
           "If it has none, repair or replace the cable from {from} to {to}."
         }
+        :find_span_first => "Every spare has failed from {from} to {to}, but a shorter bypass may yet work."
         :impossible => "Repair or replace the cable from {from} to {to}."
       }
     </p>

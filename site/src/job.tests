@@ -52,8 +52,9 @@ test "a spare's failure still counts once a box at its end is unreachable" {
 test "a spare can be tested from either end" {
   var job = broken_between_7_and_8()
   job.record_spare(SpareResult { wire: "Blue", from: :box(8), to: :box(7), is_good: true })
-  expect job.repair(fault)
-    == Repair { gap: fault, ends: fault, bypass: :use_spare("Blue"), seconds: 60 + 20 * 60 }
+  repair = job.repair(fault)
+  expect (repair.gap, repair.ends, repair.bypass) == (fault, fault, :use_spare("Blue"))
+  expect repair.seconds == 60 + 20 * 60
 }
 
 test "losing a box at the gap's end widens the gap, and the old test no longer covers it" {
@@ -62,6 +63,8 @@ test "losing a box at the gap's end widens the gap, and the old test no longer c
   job.set_unreachable(8, true)
   expect job.step() == :found(fault)
   expect job.repair(fault) == Repair {
+    fault,
+    is_searching: false,
     gap: Stretch { from: 7, to: 9 },
     ends: Stretch { from: 7, to: 10 },
     bypass: :test_spare("Orange"),

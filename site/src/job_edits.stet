@@ -17,6 +17,8 @@ pub fn Job.record(edit self, measured: BoxResult) {
 }
 
 pub fn Job.record_spare(edit self, measured: SpareResult) {
+  // A spare's test never clears a span, or changes which box is requested.
+  claim @suspects() == old @suspects() and @step() == old @step()
   claim @cable == old @cable
   claim if @cable.has(measured.from) and @cable.has(measured.to) {
     @spare_results

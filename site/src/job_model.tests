@@ -253,21 +253,25 @@ fn compare_step(job: Job, book: Notebook) {
     .filter(span => book.results.all(it => it == book.true_result(it.box_id, span)))
   dividing = fitting.filter(point => fitting.has(point - 1) and book.can_reach(point))
   match job.step() {
-    :unexplained(_) => expect fitting.is_empty()
-    :test_next(candidates) =>
+    :unexplained(_) => expect fitting.is_empty() and job.current_repair() is none
+    :test_next(candidates) => {
       expect dividing.size > 0 and candidates.map(it => it.box).sorted() == dividing
+      suspects = Stretch { from: fitting[0], to: fitting[0] + fitting.size }
+      compare_repair(job, book, suspects, is_searching: true)
+    }
     :found(fault) => {
       expect dividing.is_empty() and fitting.min() == fault.from and fitting.max() == fault.to - 1
-      compare_repair(job, book, fault)
+      compare_repair(job, book, fault, is_searching: false)
     }
   }
 }
 
-fn compare_repair(job: Job, book: Notebook, fault: Stretch) {
+fn compare_repair(job: Job, book: Notebook, fault: Stretch, is_searching: Bool) {
   var from = fault.from, to = fault.to
   while not book.can_reach(from) { from -= 1 }
   while not book.can_reach(to) { to += 1 }
-  repair = job.repair(fault)
+  repair = job.current_repair() else panic("one break explains the results")
+  expect repair.fault == fault and repair.is_searching == is_searching
   expect repair.gap == Stretch { from, to }
   if book.bypasses(fault).sorted().first() is some(best) {
     wire = book.spares[best.spare]
@@ -279,7 +283,14 @@ fn compare_repair(job: Job, book: Notebook, fault: Stretch) {
 
   expect repair.ends == repair.gap and repair.seconds is none
   expect book.spares.all(wire => book.has_failed(wire, from, to))
-  expect repair.bypass == if book.spares.is_empty() { :list_spares } else { :impossible }
+  expect repair.bypass
+    == if book.spares.is_empty() {
+      :list_spares
+    } else if is_searching {
+      :find_span_first
+    } else {
+      :impossible
+    }
 }
 
 test "a job agrees with a notebook, through any edits and saves" (edits: Edits, broken: u8) {

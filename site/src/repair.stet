@@ -1,15 +1,48 @@
-// Which bypass is proposed, of all that take in the fault.
+// Which bypass is proposed, of all that take in the suspect spans.
 part of job
 
-// The gap runs between the nearest places round the fault that can be reached. If no spare is
-// proposed, the ends are the gap's, and there's no time.
-pub data Repair { gap: Stretch, ends: Stretch, bypass: Bypass, seconds: Int? }
+pub data Repair {
+  // This is all the spans that are still suspect.
+  fault: Stretch,
+  is_searching: Bool,
+  // The gap runs between the nearest places round the fault that can be reached.
+  gap: Stretch,
+  // If no spare is proposed, the ends are the gap's, and there's no time.
+  ends: Stretch,
+  bypass: Bypass,
+  seconds: Int?,
+}
 
 // The best spare for one pair of ends.
 data Offer { ends: Stretch, bypass: Bypass, seconds: Int }
 
+// This doesn't call `step`, whose ranking of the boxes is slow.
+pub fn Job.current_repair(self) -> Repair? {
+  claim match @step() {
+    :test_next(_) => result == @repair(@suspects()) and @repair(@suspects()).is_searching
+    :found(fault) => result == @repair(fault) and not @repair(fault).is_searching
+    :unexplained(_) => result is none
+  }
+
+  // One harm would be to have her splice in a spare that leaves the break in the circuit.
+  claim every broken in 0..@cable.span_count() {
+    if every taken in @results { taken.is_true_of(@cable, broken) } {
+      result is some(repair) and repair.ends.has_span(broken)
+    }
+  }
+
+  // Another would be to give up on the spares while a test could still narrow the gap.
+  claim if result is some(repair) and repair.bypass is :impossible { @step() is :found(_) }
+
+  if readings.find_conflict(@cable.span_count(), @readings()) is not none { return none }
+  @repair(@suspects())
+}
+
 pub fn Job.repair(self, fault: Stretch) -> Repair {
   require fault.from < fault.to <= @cable.span_count()
+  claim result.fault == fault
+  claim result.is_searching
+    == any box in fault.from + 1..fault.to { not @cable.is_unreachable(box) }
   claim result.gap.from <= fault.from and fault.to <= result.gap.to <= @cable.span_count()
   claim result.ends.covers(result.gap) and result.ends.to <= @cable.span_count()
 
@@ -33,7 +66,8 @@ pub fn Job.repair(self, fault: Stretch) -> Repair {
     :use_spare(wire) => @spares.has(wire) and is_trusted(wire, result.ends, @spare_tests())
     :test_spare(wire) => @spares.has(wire) and not failed_inside(wire, result.ends, @spare_tests())
     :list_spares => @spares.is_empty()
-    :impossible => have_all_failed(@spares, result.gap, @spare_tests())
+    :find_span_first => result.is_searching and have_all_failed(@spares, result.gap, @spare_tests())
+    :impossible => not result.is_searching and have_all_failed(@spares, result.gap, @spare_tests())
   }
 
   claim every wire in @spares {
@@ -70,25 +104,35 @@ pub fn Job.repair(self, fault: Stretch) -> Repair {
     any taken in @spare_results { not taken.is_good }
   }
 
-  gap = bypass.gap_around(@cable.survey(), fault)
+  survey = @cable.survey()
+  is_searching = survey.points[fault.from + 1..fault.to].any(it => it.test_seconds is not none)
+  gap = bypass.gap_around(survey, fault)
   offers = @offers_around(gap)
-  best = offers.min_by(
-    it => (
-      it.bypass is :test_spare(_),
-      it.seconds,
-      @cable.distance(it.ends.from, it.ends.to),
-      it.ends.from,
-    )
-  )
-  match best {
-    some(offer) => Repair { gap, ends: offer.ends, bypass: offer.bypass, seconds: offer.seconds }
-    none => Repair {
+  if offers.min_by(it => @order(it)) is some(best) {
+    return Repair {
+      fault,
+      is_searching,
       gap,
-      ends: gap,
-      bypass: bypass.choose(@spares, gap, @spare_tests()),
-      seconds: none,
+      ends: best.ends,
+      bypass: best.bypass,
+      seconds: best.seconds,
     }
   }
+
+  refusal: Bypass = if @spares.is_empty() {
+    :list_spares
+  } else if is_searching {
+    :find_span_first
+  } else {
+    :impossible
+  }
+
+  Repair { fault, is_searching, gap, ends: gap, bypass: refusal, seconds: none }
+}
+
+fn Job.order(self, offer: Offer) -> (Bool, Int, Int, Int) {
+  length = @cable.distance(offer.ends.from, offer.ends.to)
+  (offer.bypass is :test_spare(_), offer.seconds, length, offer.ends.from)
 }
 
 // An offer for each pair of ends that takes in the gap and has a spare that isn't ruled out.

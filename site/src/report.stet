@@ -1,10 +1,10 @@
 // The job in plain text, to paste into a work order or to hand to the next shift.
-import ./job { Job, Repair }
+import ./job { Job }
 import ./words
 
 pub fn write(job: Job) -> Text {
   heading = if job.title.is_blank() { "Cable fault" } else { "Cable fault: {job.title}" }
-  ([heading] + findings(job) + evidence(job).map(line => "- {line}")).join("\n")
+  ([heading] + findings(job) + bypass(job) + evidence(job).map(line => "- {line}")).join("\n")
 }
 
 fn findings(job: Job) -> List<Text> {
@@ -14,15 +14,14 @@ fn findings(job: Job) -> List<Text> {
       "Test next: {words.title(job.cable, candidates[0].box)}",
     ]
     :found(fault) => ["{words.finding(job, fault)}.", "{words.extent(job.cable, fault)}."]
-      + bypass(job, job.repair(fault))
     :unexplained(conflict) => ["One break can't explain these results.", words.conflict(conflict)]
   }
 }
 
-fn bypass(job: Job, repair: Repair) -> List<Text> {
-  var lines: List<Text> = ["Bypass: {words.verdict(job, repair)}"]
-  if words.bypass_time(repair) is some(time) { lines.push(time) }
-  lines
+fn bypass(job: Job) -> List<Text> {
+  repair = job.current_repair() else return []
+  details = [words.bypass_time(repair), words.caveat(repair)].filter_map(it => it)
+  ["Bypass: {words.verdict(job, repair)}"] + details
 }
 
 fn evidence(job: Job) -> List<Text> {

@@ -29,6 +29,8 @@ test "the report of an unfinished job says where to go on" {
     Cable fault: Harbor Road (an example)
     Still suspect between box 8 and the button.
     Test next: Box 11 · Park gate
+    Bypass: Not known yet. Test Orange between box 8 and the button.
+    About 33 min if the spare passes.
     - Box 8 · New hydrant: Continuous to the cabinet, open to the button
     - Box 10 · Creek culvert: Unreachable
     """

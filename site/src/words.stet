@@ -86,6 +86,7 @@ pub fn verdict(job: Job, repair: Repair) -> Text {
     :use_spare(wire) => "Yes. {wire} tested good {ends}."
     :test_spare(wire) => "Not known yet. Test {wire} {ends}."
     :list_spares => "Not known yet. No spare wire is listed."
+    :find_span_first => "Not known yet. Find the faulty span first."
     :impossible => "No. Every spare has failed {ends}."
   }
 }
@@ -93,6 +94,11 @@ pub fn verdict(job: Job, repair: Repair) -> Text {
 pub fn bypass_time(repair: Repair) -> Text? {
   time = minutes(try repair.seconds)
   if repair.bypass is :use_spare(_) { "About {time}." } else { "About {time} if the spare passes." }
+}
+
+// A bypass that works can hide that the cable's fault is still to be traced.
+pub fn caveat(repair: Repair) -> Text? {
+  if repair.is_searching and repair.bypass is :use_spare(_) { "The faulty span hasn't been found." } else { none }
 }
 
 // What has to be done before she can splice at the two ends.
