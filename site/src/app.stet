@@ -27,12 +27,16 @@ view Page() {
         </p>
       }
       <JobBar/>
-      <Street job={session.current} step={session.step}/>
+      <Street job={session.current} step={session.step} repair={session.repair}/>
       // The key keeps what's half entered for one job from being carried into the next.
       <tabs.Panel id="screens" key={session.current.id}>
         match @screen {
           :cable => <CableScreen job={session.current} on.done={show_advice()}/>
-          :search => <SearchScreen job={session.current} step={session.step}/>
+          :search => <SearchScreen
+            job={session.current}
+            step={session.step}
+            repair={session.repair}
+          />
         }
       </tabs.Panel>
     </main>

@@ -13,6 +13,7 @@ test "every screen fits a small phone, even with long names" {
   expect not tab.overflows_horizontally(css("html"))
   tab.click("Find the break")
   tab.click("Why this box?")
+  tab.click("Bypass it now?")
   expect not tab.overflows_horizontally(css("html"))
   find_the_break(tab)
   expect not tab.overflows_horizontally(css("html"))

@@ -1,5 +1,10 @@
 h2 { outline: none; }
 
+.early > summary { margin: 0; padding: 0; font-weight: 600; }
+.early > .proposal { margin-top: 0.8rem; }
+.proposal { display: flex; flex-direction: column; gap: 0.8rem; }
+.proposal > :global(*) { margin-block: 0; }
+
 .verdict {
   --tone: var(--suspect);
   padding: 0.75rem 1rem;

@@ -1,46 +1,79 @@
 // Says whether a spare wire can bypass the fault, and asks for the tests that would settle it.
 import ./bypass { Condition, condition }
-import ./cable { Place }
+import ./cable { Place, RoadBox }
 import ./job { Job, Repair, SpareResult }
 import ./session
 import ./spares_field { SparesField }
 import ./stretch { Stretch }
 import ./words
 
-pub view BypassPanel(job: Job, fault: Stretch) {
-  live repair = job.repair(fault)
+// There's a requested box just while the search goes on.
+pub view BypassPanel(job: Job, repair: Repair, requested: RoadBox?) {
+  // The spare's test that she's entering is kept here, so that it outlasts the end of the search.
+  var own: Entry? = none
 
   <section class="panel bypass">
-    <h2 id="bypass" tabindex="-1">"Can a spare wire bypass it?"</h2>
+    if requested is some(box) {
+      slow_box_id = if box.access == :sidewalk { none } else { some(box.id) }
+
+      // The key opens it again for each box that's slow to get at, though she shut it for the last.
+      <details
+        class="early"
+        key={slow_box_id}
+        open={slow_box_id is not none or repair.bypass is :use_spare(_)}
+      >
+        <summary id="bypass">"Bypass it now?"</summary>
+        <Proposal job={job} repair={repair} own={edit @own}/>
+      </details>
+    } else {
+      <h2 id="bypass" tabindex="-1">"Can a spare wire bypass it?"</h2>
+      <Proposal job={job} repair={repair} own={edit @own}/>
+    }
+  </section>
+}
+
+view Proposal(job: Job, repair: Repair, edit own: Entry?) {
+  live suggested: Text? = match repair.bypass {
+    :test_spare(wire) | :use_spare(wire) => wire
+    :find_span_first => job.spares[0]
+    :list_spares | :impossible => none
+  }
+
+  <div class="proposal">
     if job.results.is_empty() and job.spare_results.is_empty() {
       <p class="alert warning">"First disconnect the cable, and prove it dead."</p>
     }
-    <Verdict job={job} repair={@repair}/>
-    if @repair.gap != fault {
-      <p>"The gap is wider than the fault, because a box beside it is unreachable."</p>
-    }
-    if @repair.ends != @repair.gap {
-      <p>
-        "These wider ends are quicker than a bypass {words.between(job.cable, @repair.gap)}, "
-        "the nearest places that can be reached."
-      </p>
-    }
+    <Verdict job={job} repair={repair}/>
+    <WhyWider job={job} repair={repair}/>
     <div class="row conditions">
       for wire in job.spares {
-        <ConditionBadge wire={wire} found={condition(wire, @repair.ends, job.spare_tests())}/>
+        <ConditionBadge wire={wire} found={condition(wire, repair.ends, job.spare_tests())}/>
       }
     </div>
-    match @repair.bypass {
-      :test_spare(wire) | :use_spare(wire) => {
-        <details open={@repair.bypass is :test_spare(_)}>
-          <summary>"Record a spare's test"</summary>
-          <SpareForm job={job} suggested={wire} ends={@repair.ends} gap={@repair.gap}/>
-        </details>
-      }
-      :list_spares | :find_span_first | :impossible => {}
+    if @suggested is some(wire) {
+      <details open={repair.bypass is :test_spare(_)}>
+        <summary>"Record a spare's test"</summary>
+        <SpareForm job={job} suggested={wire} ends={repair.ends} gap={repair.gap} own={edit @own}/>
+      </details>
     }
     <SparesField spares={job.spares}/>
-  </section>
+  </div>
+}
+
+view WhyWider(job: Job, repair: Repair) {
+  if repair.gap != repair.fault {
+    if not repair.is_searching {
+      <p>"The gap is wider than the fault, because a box beside it is unreachable."</p>
+    } else if repair.seconds is not none {
+      <p>"The gap is wider than the suspect spans, because a box beside them is unreachable."</p>
+    }
+  }
+  if repair.ends != repair.gap {
+    <p>
+      "These wider ends are quicker than a bypass {words.between(job.cable, repair.gap)}, "
+      "the nearest places that can be reached."
+    </p>
+  }
 }
 
 view Verdict(job: Job, repair: Repair) {
@@ -59,6 +92,7 @@ view Verdict(job: Job, repair: Repair) {
         <span class="obstacles">{words.obstacles(job, repair.ends)}</span>
       </p>
     }
+    if words.caveat(repair) is some(caveat) { <p>{caveat}</p> }
     <p>
       match repair.bypass {
         :use_spare(
@@ -68,11 +102,12 @@ view Verdict(job: Job, repair: Repair) {
           "Strap it to ground at one end, and meter it from the other. "
           "It's good if it reads continuous, and then open once the strap is off."
         }
+        :list_spares if repair.is_searching => "List the cable's spare wires."
         :list_spares => {
           "List the cable's spare wires. "
           "If it has none, repair or replace the cable from {from} to {to}."
         }
-        :find_span_first => "Every spare has failed from {from} to {to}, but a shorter bypass may yet work."
+        :find_span_first => "A shorter bypass may yet work."
         :impossible => "Repair or replace the cable from {from} to {to}."
       }
     </p>
@@ -99,10 +134,9 @@ fn Entry.can_be_chosen(self, job: Job) -> Bool {
     )
 }
 
-view SpareForm(job: Job, suggested: Str, ends: Stretch, gap: Stretch) {
+view SpareForm(job: Job, suggested: Str, ends: Stretch, gap: Stretch, edit own: Entry?) {
   // The form follows the suggestion only until she changes it. After that, following it would
   // record her outcome for a wire or a stretch that she didn't test.
-  var own: Entry? = none
   live entry = if @own is some(own) and own.can_be_chosen(job) {
     own
   } else {

@@ -1,5 +1,7 @@
 import test_tabs { css, open_tab }
-import ./steps { find_the_break, lengths, notices, record, record_spare, start_job, verdict }
+import ./steps {
+  bypass_time, find_the_break, lengths, notices, record, record_spare, start_job, verdict,
+}
 
 with test_tabs
 
@@ -84,6 +86,7 @@ test "an older job takes 10 minutes to splice, and a new time outlasts a reload 
   tab.store(:unsent, "job", saved_without_splicing.join(""))
   tab.reload()
   expect tab.texts(css(".results strong")) == ["Box 8 · New hydrant", "Box 10 · Creek culvert"]
+  expect bypass_time(tab) == "About 29 min if the spare passes."
   tab.click("Describe the cable")
   expect tab.value(splicing) == "10"
   for entry in ["0", "1000"] {
@@ -92,6 +95,8 @@ test "an older job takes 10 minutes to splice, and a new time outlasts a reload 
   }
 
   expect notices(tab) == ["{splicing}: Enter whole minutes from 0 to 999."]
+  tab.click("Find the break")
+  expect bypass_time(tab) == "About 9 min if the spare passes."
   tab.reload()
   tab.click("Describe the cable")
   expect tab.value(splicing) == "0"

@@ -17,7 +17,7 @@ fn found() -> BrowserTab {
   tab
 }
 
-fn reasons(tab: BrowserTab) -> List<Text> { tab.texts(css(".bypass > p")) }
+fn reasons(tab: BrowserTab) -> List<Text> { tab.texts(css(".proposal > p")) }
 
 test "once she has left the box in the lane, wider ends are proposed while they're quicker" {
   tab = found()

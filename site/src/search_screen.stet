@@ -4,7 +4,7 @@ import ./cable { Place }
 import ./comparison { Comparison }
 import ./conflict_card { ConflictCard }
 import ./fault_card { FaultCard }
-import ./job { Job }
+import ./job { Job, Repair }
 import ./other_test { OtherTestDialog }
 import ./request_card { RequestCard }
 import ./results_panel { ResultsPanel }
@@ -12,21 +12,25 @@ import ./search { Step }
 import ./session
 import ./words
 
-pub view SearchScreen(job: Job, step: Step) {
+pub view SearchScreen(job: Job, step: Step, repair: Repair?) {
+  live requested = if step is :test_next(candidates) {
+    some(job.cable.boxes[candidates[0].box - 1])
+  } else {
+    none
+  }
+
   <div class="two-columns">
     <Whereabouts job={job}/>
     <div class="findings">
       match step {
-        :test_next(candidates) => {
-          <RequestCard job={job} best={candidates[0]}/>
-          <Comparison job={job} candidates={candidates}/>
-        }
-        :found(fault) => {
-          <FaultCard job={job} fault={fault}/>
-          <BypassPanel job={job} fault={fault}/>
-        }
+        :test_next(candidates) => <RequestCard job={job} best={candidates[0]}/>
+        :found(fault) => <FaultCard job={job} fault={fault}/>
         :unexplained(conflict) => <ConflictCard conflict={conflict}/>
       }
+      if repair is some(planned) {
+        <BypassPanel job={job} repair={planned} requested={@requested}/>
+      }
+      if step is :test_next(candidates) { <Comparison job={job} candidates={candidates}/> }
     </div>
     <div>
       <UnreachableBoxes job={job}/>

@@ -18,6 +18,7 @@ live saved =
 
 pub live current = @saved.value
 pub live step = @current.step()
+pub live repair = @current.current_repair()
 
 pub live is_unreadable =
   @saved.is_unreadable or (@saved.found is none and @saved_earlier.is_unreadable)

@@ -4,7 +4,7 @@ import icons { Icon }
 import markup
 import ./cable { RoadBox }
 import ./figures
-import ./job { Job }
+import ./job { Job, Repair }
 import ./search { Step }
 import ./span { Hazard, Span }
 import ./symbols { HazardIcon }
@@ -15,7 +15,7 @@ type SpanState = suspect | cleared | faulty
 // A cable with too many boxes to fit gives each span this many pixels, and scrolls sideways.
 const least_span_width = 23
 
-pub view Street(job: Job, step: Step) {
+pub view Street(job: Job, step: Step, repair: Repair?) {
   live count = job.cable.span_count()
   live point_to_show = match step {
     :test_next(candidates) => candidates[0].box
@@ -48,6 +48,9 @@ pub view Street(job: Job, step: Step) {
             />
           }
           <div class="point" style.left="100%"><figures.ButtonPole/><div class="riser"></div></div>
+          if repair is some(it) and it.bypass is :use_spare(_) {
+            <Band class="jumper" one={it.ends.from} other={it.ends.to} count={@count}/>
+          }
           <Advice job={job} step={step}/>
           <div class="point technician" style.left="{across(job.standing_point(), @count)}%">
             <figures.Technician/>
@@ -130,7 +133,7 @@ view Pit(box: RoadBox, number: Size, title: Str, ...div) {
   </div>
 }
 
-// Marks what the page is saying: the walk to the next box, the fault and its bypass, or a conflict.
+// Marks what the page is saying: the walk to the next box, the fault, or a conflict.
 view Advice(job: Job, step: Step) {
   count = job.cable.span_count()
 
@@ -140,10 +143,6 @@ view Advice(job: Job, step: Step) {
       <Flag class="target" label="Next" at={across(candidates[0].box, count)}/>
     }
     :found(fault) => {
-      repair = job.repair(fault)
-      if repair.bypass is :use_spare(_) {
-        <Band class="jumper" one={repair.ends.from} other={repair.ends.to} count={count}/>
-      }
       if fault.span_count() == 1 and not job.results.is_empty() {
         <Flag class="break" label="Break" at={across(fault.from + fault.to, count) / 2.0}/>
       }

@@ -2,7 +2,7 @@ import json
 import test_tabs { BrowserTab, css, open_tab, wait }
 import ./job { BoxResult }
 import ./readings { Continuity }
-import ./steps { chances, find_the_break, record, record_at, record_spare, start_job }
+import ./steps { chances, find_the_break, narrow, record, record_at, record_spare, start_job }
 
 with test_tabs
 
@@ -47,6 +47,15 @@ test "the faulty span lies between its boxes, and a bypass is drawn once a spare
   expect tab.count(css(".jumper")) == 0
   record_spare(tab, "Good")
   expect is_at_box(tab, left(tab, ".jumper"), 7) and is_at_box(tab, right(tab, ".jumper"), 8)
+}
+
+test "a bypass is drawn while a test is still requested, once a spare has passed" {
+  tab = open_tab("/")
+  narrow(tab)
+  expect tab.count(css(".jumper")) == 0
+  record_spare(tab, "Good")
+  expect is_at_box(tab, left(tab, ".jumper"), 8) and is_at_box(tab, right(tab, ".jumper"), 10)
+  expect tab.texts(css(".flag")) == ["Next"]
 }
 
 test "on a phone, a long street scrolls to the requested box" {

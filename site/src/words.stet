@@ -98,7 +98,11 @@ pub fn bypass_time(repair: Repair) -> Text? {
 
 // A bypass that works can hide that the cable's fault is still to be traced.
 pub fn caveat(repair: Repair) -> Text? {
-  if repair.is_searching and repair.bypass is :use_spare(_) { "The faulty span hasn't been found." } else { none }
+  if repair.is_searching and repair.bypass is :use_spare(_) {
+    "The faulty span hasn't been found."
+  } else {
+    none
+  }
 }
 
 // What has to be done before she can splice at the two ends.
