@@ -71,6 +71,16 @@ pub fn choose(spares: [Text], gap: Stretch, tests: [SpareTest]) -> Bypass {
   claim (result is :use_spare(_)) == (any wire in spares { is_trusted(wire, gap, tests) })
   claim if result is :use_spare(wire) { is_trusted(wire, gap, tests) }
   claim if result is :test_spare(wire) { spares.has(wire) and not failed_inside(wire, gap, tests) }
+
+  // Of the spares that are equally good, it's the one that's listed first.
+  claim every index, other in spares {
+    match result {
+      :use_spare(wire) => not is_trusted(other, gap, tests) or position(wire, spares) <= index
+      :test_spare(wire) => failed_inside(other, gap, tests) or position(wire, spares) <= index
+      else => true
+    }
+  }
+
   claim (result is :list_spares) == spares.is_empty()
   claim result is not :find_span_first
   claim (result is :impossible) == have_all_failed(spares, gap, tests)
@@ -86,6 +96,8 @@ pub fn choose(spares: [Text], gap: Stretch, tests: [SpareTest]) -> Bypass {
 
   :impossible
 }
+
+pub spec fn position(wire: Str, spares: [Text]) -> Int { spares.find(wire) else spares.size }
 
 spec fn passed_over(wire: Str, gap: Stretch, tests: [SpareTest]) -> Bool {
   any it in tests {

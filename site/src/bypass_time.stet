@@ -27,6 +27,8 @@ fn Job.bypass_seconds(self, survey: Survey, ends: Stretch, is_proven: Bool) -> I
 
 // A bypass's time as README.md gives it, apart from the code that works it out.
 pub spec fn Job.stated_seconds(self, ends: Stretch, is_proven: Bool) -> Int {
+  opaque
+
   to_nearer_end =
     min(@stated_walk(@standing_point(), ends.from), @stated_walk(@standing_point(), ends.to))
   between = @stated_walk(ends.from, ends.to)

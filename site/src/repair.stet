@@ -18,11 +18,15 @@ data Offer { ends: Stretch, bypass: Bypass, seconds: Int }
 
 // This doesn't call `step`, whose ranking of the boxes is slow.
 pub fn Job.current_repair(self) -> Repair? {
-  claim match @step() {
-    :test_next(_) => result == @repair(@suspects()) and @repair(@suspects()).is_searching
-    :found(fault) => result == @repair(fault) and not @repair(fault).is_searching
-    :unexplained(_) => result is none
+  claim if @step() returns step {
+    match step {
+      :test_next(_) => result is some(it) and it.is_searching and it.fault == @suspects()
+      :found(fault) => result is some(it) and not it.is_searching and it.fault == fault
+      :unexplained(_) => result is none
+    }
   }
+
+  claim if result is some(it) { it == @repair(@suspects()) }
 
   // One harm would be to have her splice in a spare that leaves the break in the circuit.
   claim every broken in 0..@cable.span_count() {
@@ -32,13 +36,15 @@ pub fn Job.current_repair(self) -> Repair? {
   }
 
   // Another would be to give up on the spares while a test could still narrow the gap.
-  claim if result is some(repair) and repair.bypass is :impossible { @step() is :found(_) }
+  claim if @step() returns step {
+    if result is some(repair) and repair.bypass is :impossible { step is :found(_) }
+  }
 
   if readings.find_conflict(@cable.span_count(), @readings()) is not none { return none }
   @repair(@suspects())
 }
 
-pub fn Job.repair(self, fault: Stretch) -> Repair {
+fn Job.repair(self, fault: Stretch) -> Repair {
   require fault.from < fault.to <= @cable.span_count()
   claim result.fault == fault
   claim result.is_searching
@@ -85,8 +91,7 @@ pub fn Job.repair(self, fault: Stretch) -> Repair {
     every to in fault.to..=@cable.span_count() {
       every wire in @spares {
         if @allows(wire, Stretch { from, to }) {
-          result.bypass is :use_spare(proposed) | :test_spare(proposed)
-            and @rank(proposed, result.ends) <= @rank(wire, Stretch { from, to })
+          @is_no_worse(result.bypass, result.ends, wire, Stretch { from, to })
         }
       }
     }
@@ -109,6 +114,14 @@ pub fn Job.repair(self, fault: Stretch) -> Repair {
   gap = bypass.gap_around(survey, fault)
   offers = @offers_around(gap)
   if offers.min_by(it => @order(it)) is some(best) {
+    prove every other in offers {
+      every wire in @spares {
+        if @allows(wire, other.ends) { @is_no_worse(best.bypass, best.ends, wire, other.ends) }
+      }
+    } by {
+      @order_agrees_with_rank(best, other)
+    }
+
     return Repair {
       fault,
       is_searching,
@@ -138,11 +151,27 @@ fn Job.order(self, offer: Offer) -> (Bool, Int, Int, Int) {
 // An offer for each pair of ends that takes in the gap and has a spare that isn't ruled out.
 fn Job.offers_around(self, gap: Stretch) -> List<Offer> {
   require gap.from < gap.to <= @cable.span_count()
+  claim every it in result { it.ends.covers(gap) and @is_sound(it) }
+  claim every from in 0..=gap.from {
+    every to in gap.to..=@cable.span_count() { @has_offer_if_allowed(result, from, to) }
+  }
 
   (survey, tests) = (@cable.survey(), @spare_tests())
   var offers = List<Offer>()
   for from in 0..=gap.from {
+    invariant every it in offers { it.ends.covers(gap) and @is_sound(it) }
+    invariant every done in 0..from {
+      every to in gap.to..=@cable.span_count() { @has_offer_if_allowed(offers, done, to) }
+    }
+
     for to in gap.to..=@cable.span_count() {
+      invariant every it in offers { it.ends.covers(gap) and @is_sound(it) }
+      invariant every done in 0..from {
+        every end in gap.to..=@cable.span_count() { @has_offer_if_allowed(offers, done, end) }
+      }
+
+      invariant every done in gap.to..to { @has_offer_if_allowed(offers, from, done) }
+
       if @cable.is_unreachable(from) or @cable.is_unreachable(to) { continue }
       ends = Stretch { from, to }
       chosen = bypass.choose(@spares, ends, tests)
@@ -156,10 +185,47 @@ fn Job.offers_around(self, gap: Stretch) -> List<Offer> {
   offers
 }
 
+spec fn Job.is_sound(self, offer: Offer) -> Bool {
+  offer.ends.from < offer.ends.to <= @cable.span_count()
+    and not @cable.is_unreachable(offer.ends.from)
+    and not @cable.is_unreachable(offer.ends.to)
+    and offer.bypass == bypass.choose(@spares, offer.ends, @spare_tests())
+    and offer.bypass is :use_spare(_) | :test_spare(_)
+    and offer.seconds == @stated_seconds(offer.ends, offer.bypass is :use_spare(_))
+}
+
+spec fn Job.has_offer_if_allowed(self, offers: [Offer], from: Size, to: Size) -> Bool {
+  ends = Stretch { from, to }
+  if any wire in @spares { @allows(wire, ends) } {
+    any it in offers { it.ends == ends }
+  } else {
+    true
+  }
+}
+
 spec fn Job.allows(self, wire: Str, ends: Stretch) -> Bool {
   not @cable.is_unreachable(ends.from)
     and not @cable.is_unreachable(ends.to)
     and not failed_inside(wire, ends, @spare_tests())
+}
+
+spec fn Job.is_no_worse(self, proposal: Bypass, ends: Stretch, wire: Str, other: Stretch) -> Bool {
+  opaque
+
+  ends.from < ends.to <= @cable.span_count()
+    and other.from < other.to <= @cable.span_count()
+    and proposal is :use_spare(proposed) | :test_spare(proposed)
+    and @rank(proposed, ends) <= @rank(wire, other)
+}
+
+proof fn Job.order_agrees_with_rank(self, best: Offer, other: Offer) {
+  require @is_sound(best) and @is_sound(other) and @order(best) <= @order(other)
+  claim every wire in @spares {
+    if @allows(wire, other.ends) { @is_no_worse(best.bypass, best.ends, wire, other.ends) }
+  }
+
+  // Every span has some length, so only an offer with the same ends can tie in everything.
+  prove if @order(best) == @order(other) { best.ends == other.ends }
 }
 
 // Bypasses go in this order: proven, quickest, shortest, nearest the cabinet, and first listed.
@@ -172,8 +238,24 @@ spec fn Job.rank(self, wire: Str, ends: Stretch) -> (Bool, Int, Int, Int, Int) {
     @stated_seconds(ends, is_proven),
     @cable.spans()[ends.from..ends.to].sum(span => Int(span.length)),
     ends.from,
-    @spares.find(wire) else @spares.size,
+    position(wire, @spares),
   )
+}
+
+// The page gives this as its reason for ends that are wider than the gap.
+pub proof fn Job.wider_ends_are_quicker(self, repair: Repair) {
+  require repair.fault.from < repair.fault.to <= @cable.span_count()
+  require repair == @repair(repair.fault) and repair.ends != repair.gap
+  claim repair.seconds is some(seconds)
+    and seconds < @stated_seconds(repair.gap, repair.bypass is :use_spare(_))
+
+  if repair.bypass is :use_spare(wire) | :test_spare(wire) {
+    prove @allows(wire, repair.gap)
+    prove @is_no_worse(repair.bypass, repair.ends, wire, repair.gap)
+    prove is_trusted(wire, repair.gap, @spare_tests()) == (repair.bypass is :use_spare(_))
+    prove is_trusted(wire, repair.ends, @spare_tests()) == (repair.bypass is :use_spare(_))
+    prove @rank(wire, repair.gap).2 < @rank(wire, repair.ends).2
+  }
 }
 
 spec fn SpareResult.lies_within(self, cable: Cable, gap: Stretch) -> Bool {
