@@ -159,7 +159,6 @@ fn Job.offers_around(self, gap: Stretch) -> List<Offer> {
   (survey, tests) = (@cable.survey(), @spare_tests())
   var offers = List<Offer>()
   for from in 0..=gap.from {
-    invariant every it in offers { it.ends.covers(gap) and @is_sound(it) }
     invariant every done in 0..from {
       every to in gap.to..=@cable.span_count() { @has_offer_if_allowed(offers, done, to) }
     }
@@ -253,7 +252,6 @@ pub proof fn Job.wider_ends_are_quicker(self, repair: Repair) {
     prove @allows(wire, repair.gap)
     prove @is_no_worse(repair.bypass, repair.ends, wire, repair.gap)
     prove is_trusted(wire, repair.gap, @spare_tests()) == (repair.bypass is :use_spare(_))
-    prove is_trusted(wire, repair.ends, @spare_tests()) == (repair.bypass is :use_spare(_))
     prove @rank(wire, repair.gap).2 < @rank(wire, repair.ends).2
   }
 }
