@@ -1,6 +1,6 @@
 # Which Cable Box Next
 
-A pedestrian button is dead, and its buried cable passes through a dozen roadside boxes. This page tells a signal technician which box to test next, weighing likely breaks against walking and lane closures. It ends with the faulty span, and whether a spare wire can bypass it.
+A pedestrian button is dead, and its buried cable passes through a dozen roadside boxes. This page tells a signal technician which box to test next, weighing likely breaks against walking and lane closures. It ends with the faulty span, and at every stage it plans and times the quickest bypass by a spare wire.
 
 It runs in the browser with no server, and is written in Stet. Stet's pages are experimental, and this one has been tried only in Chromium.
 
@@ -15,7 +15,7 @@ It opens on an example that you can try at once.
 
 1. Choose **New job**. Under **Describe the cable**, name the boxes, and give each span's length and history.
 2. Under **Find the break**, say where you are, go to the box that's requested, and record what the meter shows each way. **Why this box?** compares it with the others. You can test at another box, or mark one unreachable.
-3. Once the span is found, list the cable's spare wires if you haven't, and test the one that the page asks for. **Copy a report** gives the findings and every test as text.
+3. Once the span is found, or sooner under **Bypass it now?**, list the cable's spare wires if you haven't, and test the one that the page asks for. **Copy a report** gives the findings, the bypass's verdict and time, and every test as text.
 
 The job is saved in the browser as you go. What you type in a field is saved when you leave it or press Enter, and a test when you record it. Undo lasts until a reload, or until another tab changes the job.
 
@@ -47,12 +47,16 @@ These are proved of the job's own functions, which are the ones that the page ca
 |-|-|
 | **Every recorded result counts,** at its own box and as it was read. So does every test of a spare, even if its ends are now unreachable. | `cable`, `job` |
 | **Each result removes exactly the spans that it clears,** which are those on a side that read continuous. If there's one break and the readings are true, its span is never removed, and no conflict is reported. | `readings`, `job` |
-| **An unreachable box is never requested,** for a test, for a spare's test or for a splice. Nor does the search request a box that already has a result. No other edit changes whether a box is marked unreachable. | `cable`, `search`, `job` |
+| **An unreachable box is never requested,** for a test, for a spare's test or for a splice. Nor does the search request a box that already has a result. No other edit changes whether a box is marked unreachable. | `cable`, `search`, `job`, `repair` |
 | **The requested box has the lowest expected time** for the whole remaining search, from where she stands. No order of tests does better on average. Of two boxes that tie, the nearer is requested. | `planner`, `search`, `optimality`, `job` |
 | **The plan uses the cable as it's described:** the weights given above, the walk at her pace, and the time to open and test each box. | `span`, `cable` |
 | **Results are reported as unexplained just when no one break fits them all.** The report names one or two recorded results that are enough to show it. | `readings`, `search`, `job` |
 | **The search ends with exactly the spans that fit the results,** and only once no reachable box could divide them. | `search`, `job` |
-| **A bypass uses only a listed spare with a good test over the whole gap,** and with no failed test inside the gap or inside that good test. If there's such a spare, there is a bypass. The answer is "No" just when there are listed spares and every one has failed inside the gap, and a spare that has isn't requested again. With none listed, she's asked to list them. | `bypass`, `job`, `words` |
+| **A proposed bypass takes in every suspect span,** and ends only at places that can be reached. If there's one break and the readings are true, the break is between its ends. None is proposed while one break can't explain the results. | `repair` |
+| **"Yes" is said only of a listed spare with a good test over the whole bypass,** and with no failed test between its ends or inside that good test. If there's such a spare, the answer is "Yes". A spare is never requested between ends that it has failed between. With none listed, she's asked to list them. | `bypass`, `repair` |
+| **If the rules allow any bypass, the one that's proposed comes first in the order given above,** so none that's allowed in its place is quicker. Its time is the sum given above. Ends that are wider than the gap are quicker than the gap's own. | `bypass_time`, `repair` |
+| **The answer is "No" just when the search has ended, there are listed spares, and every one has failed inside the gap.** | `repair`, `words` |
+| **Recording a spare's test never clears a span, or changes which box is requested.** | `job_edits` |
 | **A spare that's added is listed until it's taken off,** and no edit gives one wire two spellings. | `job`, `job_edits` |
 | **Removing a box never changes the length of cable between two places that remain, and never loses a hazard.** Its two spans become one, with their lengths added and each hazard that either had. It's refused just when that length would pass 99,999, and then nothing changes. | `span`, `cable`, `job_edits` |
 | **Recording a result or editing the cable keeps the other results.** A result goes only if it or its box is removed, and removing a box never forgets that a spare failed. Only moving a box changes the boxes' order. She's moved only by recording a result, saying where she is, or removing the box that she's at. | `job`, `job_edits` |
@@ -61,11 +65,11 @@ These are proved of the job's own functions, which are the ones that the page ca
 
 - They start from the job as it's held, and end at its answers. No claim says what a form passes in, or what a view draws.
 - New job, Undo, Redo and another tab's save each replace the whole job, so the rules about edits don't cover them.
-- The expected time is an average by the spans' weights, which are rules of thumb. The walk to each box is rounded down to a second, and its claim reads the same table of paces as the code.
+- The expected time is an average by the spans' weights, which are rules of thumb. The walk to each box is rounded down to a second, and its claim reads the same table of paces as the code. Bypasses are timed and compared by those same seconds.
 
 ## What's only tested
 
-- The page itself: that the forms record what was entered, that a number is read as it's written or refused with its range, and that the words, table, drawing and report show what the rules worked out, with their rounding.
+- The page itself: that the forms record what was entered, that a number is read as it's written or refused with its range, and that the words, table, drawing and report show what the rules worked out, with their rounding. That includes when **Bypass it now?** is open, and that it says nothing of repairing the cable.
 - That a moved box lands where it's dropped, that changes to boxes, spans and timings take effect, that a spare is listed only once and goes when it's taken off, and that a box's id isn't used again.
 - Saving, Undo, the keyboard, fitting a phone, and two tabs at once, even if one missed the other's change or new job. Killing the browser is only imitated in the tests, and was tried by hand.
 - That nothing panics or overflows, which is tried with random presses and with the largest figures that the fields take.
@@ -80,12 +84,14 @@ These are proved of the job's own functions, which are the ones that the page ca
 ## Other rules that you'd notice
 
 - A result that's open both ways, or continuous both ways, stops the search, as do two that disagree. It goes on once a result is removed. If the results leave no span, the drawing shows every span in doubt, with a "?".
-- The gap runs between the nearest places round the fault that can be reached. The cabinet and the button always can be.
+- The gap runs between the nearest places round the suspect spans that can be reached. The cabinet and the button always can be. If no bypass is proposed, the badges are for the gap. The form warns of a test that doesn't cover the gap, and not of one that only falls short of wider ends, since that can still prove a bypass.
+- An end's lane or lid is named even if it's set to take no minutes.
+- She can open or shut **Bypass it now?** at any time. It goes back to the rule when the rule's answer changes, or when another box in a lane or under a lid is requested. If every bypass is ruled out, the form is still there, folded.
 - Two good tests of a spare that meet don't add up to one, since neither passed through the splice between.
 - A good test of a spare is doubted only by a failure that lies wholly inside it. A contradiction that takes three tests to show isn't noticed: a spare that's good from box 5 to 8 and from 7 to 10, but failed from 6 to 9, is offered for the gap from 7 to 8.
-- The form for a spare's test follows what's requested until she changes it. Then it keeps her choices, unless that spare or one of those places goes, which clears the whole form.
+- The form for a spare's test follows what's requested until she changes it, so saying where she is can move its ends. Then it keeps her choices, even if the search ends, unless that spare or one of those places goes, which clears the whole form.
 - Spares' names that differ only in case, or in the spaces round them, are one wire. Any other change of name makes a new wire, with no tests.
-- The expected time leaves out fitting the straps, testing spares, the repair and the walk back. Each box in a lane needs its own closure.
+- The search's expected time leaves out fitting the straps, the bypass, the repair and the walk back. A bypass's time assumes that the spare passes. Each box in a lane needs its own closure.
 - Results stay with their boxes when the list is reordered. A box is moved together with the span before it. Removing a box removes the tests made there. The exception is a spare's failure, which then runs on to the next place outward, so that a broken wire isn't offered as a bypass. The list and the report give it that wider stretch, and it can still be removed by hand.
 - A box that's added brings a span of 30 with it. Removing that box keeps the span's length, as it does for any other, so use Undo to take back a box that was added by mistake.
 - If another tab has just removed a box or changed the list of results, a press that named what was there does nothing, and the page says so and catches up. That goes for every press if the other tab has started a new job, which also clears whatever is half entered. If a saved job has her at a box that has gone, the plan starts from the cabinet.
