@@ -39,6 +39,15 @@ The page plans a bypass at every stage, unless one break can't explain the resul
 
 **While a test is still requested,** the verdict is under **Bypass it now?** That's folded shut, unless the requested box is in a lane or has a buried lid, or the verdict is "Yes". The page never says "No" there, or to repair the cable, since a shorter bypass may yet work. A spare's test never clears a span or changes the request.
 
+## A day with no lane closures
+
+While **No lane closures today** is ticked, every box in a traffic lane counts as unreachable: for the search, the bypass, the forms, the drawing and the report. That includes the box that she's at, whatever a closure's minutes are, and it follows a change of access at once. The page says how many boxes it leaves out, and the report ends by saying that it's ticked.
+
+- It's separate from the marks that she puts on single boxes, and never sets or lifts one. So a box in a lane that she has also marked keeps its **Reachable now** button, and comes back only once the mark and the tick have both gone. It's counted among those left out.
+- Under **Describe the cable**, a box's **Unreachable** checkbox shows only her own mark.
+- If one break can't explain the results, and one of them is from a box in a lane, she's told to leave such boxes out of the checks.
+- It's saved with the job, and is one step for Undo. It starts unticked in the example, in a new job, and in a job that was saved before. It doesn't untick itself the next day.
+
 ## The rules that it keeps
 
 These are proved of the job's own functions, which are the ones that the page calls, for every call that returns.
@@ -90,6 +99,7 @@ These are proved of the job's own functions, which are the ones that the page ca
 - Two good tests of a spare that meet don't add up to one, since neither passed through the splice between.
 - A good test of a spare is doubted only by a failure that lies wholly inside it. A contradiction that takes three tests to show isn't noticed: a spare that's good from box 5 to 8 and from 7 to 10, but failed from 6 to 9, is offered for the gap from 7 to 8.
 - The form for a spare's test follows what's requested until she changes it, so saying where she is can move its ends. Then it keeps her choices, even if the search ends, unless that spare or one of those places goes, which clears the whole form.
+- Once she has chosen an outcome, that form reads back what it will record, with the end nearer the cabinet first. It reads back nothing while both ends are the same place.
 - Spares' names that differ only in case, or in the spaces round them, are one wire. Any other change of name makes a new wire, with no tests.
 - The search's expected time leaves out fitting the straps, the bypass, the repair and the walk back. A bypass's time assumes that the spare passes. Each box in a lane needs its own closure.
 - Results stay with their boxes when the list is reordered. A box is moved together with the span before it. Removing a box removes the tests made there. The exception is a spare's failure, which then runs on to the next place outward, so that a broken wire isn't offered as a bypass. The list and the report give it that wider stretch, and it can still be removed by hand.
