@@ -33,6 +33,7 @@ pub data RoadBox is Json {
   key id: Int,
   landmark: Text = "",
   access: Access = :sidewalk,
+  // This is only her own mark. `Cable.can_reach` says whether the box can be used.
   is_unreachable: Bool = false,
   // This is the span that arrives from the cabinet's side.
   span: Span = Span {},
@@ -46,6 +47,7 @@ pub type Cable {
   pub last_span: Span = Span {},
   pub unit: Unit = :meters,
   pub timings: Timings = Timings {},
+  pub has_no_closures: Bool = false,
 } where boxes.size <= max_boxes
   // Otherwise a result that was recorded at one box could be counted at another.
   // allow(slow-guard): a cable has at most `max_boxes` boxes.
@@ -81,10 +83,17 @@ pub fn Cable.spans(self) -> List<Span> { @boxes.map(box => box.span) + [@last_sp
 // This is none at the cabinet and at the button.
 pub fn Cable.box_at(self, point: Size) -> read RoadBox? { @boxes.get(point - 1) }
 
-pub fn Cable.is_unreachable(self, point: Size) -> Bool {
-  claim result == (1 <= point <= @boxes.size and @boxes[point - 1].is_unreachable)
+pub fn Cable.can_reach(self, box: RoadBox) -> Bool {
+  claim if box.is_unreachable { not result }
+  claim if not box.is_unreachable { result == (box.access != :in_lane or not @has_no_closures) }
 
-  @box_at(point)?.is_unreachable else false
+  not box.is_unreachable and not (@has_no_closures and box.access == :in_lane)
+}
+
+pub fn Cable.is_unreachable(self, point: Size) -> Bool {
+  claim result == (1 <= point <= @boxes.size and not @can_reach(@boxes[point - 1]))
+
+  not @can_reach(@box_at(point) else return false)
 }
 
 pub fn Cable.place_at(self, point: Size) -> Place {
@@ -206,7 +215,7 @@ pub fn Timings.minutes_to_open(self, access: Access) -> Minutes {
 pub fn Cable.survey(self) -> Survey {
   claim result.span_count() == @span_count()
   claim every point in 0..=@span_count() {
-    result.can_test(point) == (1 <= point <= @boxes.size and not @boxes[point - 1].is_unreachable)
+    result.can_test(point) == (1 <= point <= @boxes.size and @can_reach(@boxes[point - 1]))
   }
 
   claim result.weights[@boxes.size] == stated_weight(@last_span, @unit)
@@ -214,7 +223,7 @@ pub fn Cable.survey(self) -> Survey {
   claim every index, box in @boxes {
     lid = if box.access == :buried { @timings.freeing_lid } else { 0 }
     lane = if box.access == :in_lane { @timings.closing_lane } else { 0 }
-    box.is_unreachable
+    not @can_reach(box)
       or result.points[index + 1].test_seconds == (@timings.testing + lid + lane) * 60
   }
 
@@ -249,6 +258,6 @@ fn Cable.seconds_from_cabinet(self, point: Size) -> Size {
 
 fn Cable.test_seconds(self, point: Size) -> Size? {
   box = try @box_at(point)
-  if box.is_unreachable { return none }
+  if not @can_reach(box) { return none }
   (@timings.minutes_to_open(box.access) + @timings.testing) * 60
 }

@@ -62,6 +62,11 @@ pub type Job {
     }
   }
 
+  // Nor may one untick "No lane closures today", and so send her into traffic.
+  claim every method except [set_no_closures] {
+    @cable.has_no_closures == old @cable.has_no_closures
+  }
+
   // The rules compare wires by their text, so a second spelling would hide a wire's failure.
   claim every method {
     if are_spelled_one_way(old @spares, old @spare_results) {
@@ -191,6 +196,11 @@ pub fn Job.step(self) -> Step {
   // One harm would be to send her back to a box that she has already tested.
   claim if result is :test_next(candidates) {
     every taken in @results { not @cable.is_at(candidates[0].box, :box(taken.box_id)) }
+  }
+
+  // Another would be to send her into a lane that she can't close.
+  claim if @cable.has_no_closures and result is :test_next(candidates) {
+    every it in candidates { @cable.boxes[it.box - 1].access != :in_lane }
   }
 
   // Another would be to doubt true results, or to have her dig in the wrong place.

@@ -80,6 +80,22 @@ pub fn Job.set_unreachable(edit self, box_id: Int, is_unreachable: Bool) {
   @cable.change_box(box_id, box => box.is_unreachable = is_unreachable)
 }
 
+pub fn Job.set_no_closures(edit self, has_no_closures: Bool) {
+  claim @cable.has_no_closures == has_no_closures
+
+  // Her own marks stay as they are, so unticking it brings back just the boxes that it left out.
+  claim @cable.boxes == old @cable.boxes
+
+  // The results and her place are kept by Job's own claims. These say that they mean the same.
+  claim @readings() == old @readings() and @spare_tests() == old @spare_tests()
+  claim @standing_point() == old @standing_point()
+
+  // A span's chance is its share of the suspect spans' weights.
+  claim @suspects() == old @suspects() and @cable.survey().weights == (old @cable).survey().weights
+
+  @cable.has_no_closures = has_no_closures
+}
+
 pub fn Job.add_box(edit self, box_id: Int, landmark: Str) {
   claim every index, box in old @cable.boxes { @cable.boxes[index] == box }
 

@@ -18,6 +18,7 @@ type Edit =
   | test_spare(wire: Wire, from: u8, to: u8, is_good: Bool)
   | list_spares(List<Wire>)
   | set_unreachable(box: u8, is_unreachable: Bool)
+  | set_no_closures(Bool)
   | walk(place: u8)
   | describe_span(span: u8, length: Length, hazard: Hazard)
   | set_access(box: u8, access: Access)
@@ -36,6 +37,7 @@ data Notebook {
   access: Map<Place, Access> = Map(),
   timings: Timings = Timings {},
   unreachable: List<Place> = [],
+  can_close_lanes: Bool = true,
   standing: Place = :cabinet,
   results: List<BoxResult> = [],
   spares: List<Text> = ["red"],
@@ -56,7 +58,11 @@ fn Notebook.length(self, end: Place) -> Int { @lengths.get(end) else 30 }
 
 fn Notebook.after(self, id: Int) -> Place { @places()[@point(:box(id)) + 1] }
 
-fn Notebook.can_reach(self, point: Int) -> Bool { not @unreachable.has(@places()[point]) }
+fn Notebook.can_reach(self, point: Int) -> Bool {
+  place = @places()[point]
+  if @access.get(place) == :in_lane and not @can_close_lanes { return false }
+  not @unreachable.has(place)
+}
 
 fn Notebook.ends(self, taken: SpareResult) -> (Int, Int) {
   (one, other) = (@point(taken.from), @point(taken.to))
@@ -188,6 +194,10 @@ fn make(change: Edit, broken: u8, edit job: Job, edit book: Notebook) {
       book.unreachable.retain(it => it != :box(id))
       if is_unreachable { book.unreachable.push(:box(id)) }
     }
+    :set_no_closures(is_ticked) => {
+      job.set_no_closures(is_ticked)
+      book.can_close_lanes = not is_ticked
+    }
     :walk(place) => {
       book.standing = book.place(place)
       job.stand_at(book.standing)
@@ -293,7 +303,7 @@ fn compare_repair(job: Job, book: Notebook, fault: Stretch, is_searching: Bool) 
     }
 }
 
-test "a job agrees with a notebook, through any edits and saves" (edits: Edits, broken: u8) {
+fn compare_through(edits: [Edit], broken: u8) {
   var job = Job.blank("", 3, 30, :meters), book = Notebook {}
   job.set_spares(book.spares)
   for change in edits {
@@ -305,4 +315,13 @@ test "a job agrees with a notebook, through any edits and saves" (edits: Edits, 
     compare_spans(job, book)
     compare_step(job, book)
   }
+}
+
+test "a job agrees with a notebook, through any edits and saves" (edits: Edits, broken: u8) {
+  compare_through(edits, broken)
+}
+
+// Generated edits seldom bring a box in a lane and a day with no closures together.
+test "it agrees too if the day starts with no closures" (edits: Edits, broken: u8, box: u8) {
+  compare_through([Edit.set_access(box, :in_lane), Edit.set_no_closures(true)] + edits, broken)
 }

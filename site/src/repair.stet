@@ -35,6 +35,15 @@ pub fn Job.current_repair(self) -> Repair? {
     }
   }
 
+  // Another would be to have her test a spare, or splice it, in a lane that she can't close.
+  claim if @cable.has_no_closures and result is some(repair) {
+    every index, box in @cable.boxes {
+      if box.access == :in_lane {
+        index + 1 != repair.ends.from and index + 1 != repair.ends.to
+      }
+    }
+  }
+
   // Another would be to give up on the spares while a test could still narrow the gap.
   claim if @step() returns step {
     if result is some(repair) and repair.bypass is :impossible { step is :found(_) }
