@@ -1,6 +1,6 @@
 import test_tabs { css, open_tab }
 import ./steps {
-  bypass_time, find_the_break, lengths, notices, record, record_spare, start_job, verdict,
+  advice, bypass_time, find_the_break, lengths, notices, record, record_spare, start_job, verdict,
 }
 
 with test_tabs
@@ -103,4 +103,22 @@ test "an older job takes 10 minutes to splice, and a new time outlasts a reload 
   start_job(tab, 3)
   tab.click("Describe the cable")
   expect tab.value(splicing) == "0"
+}
+
+test "an older job allows lane closures, and a day with none outlasts a reload but not a new job" {
+  (tab, no_closures) = (open_tab("/"), "No lane closures today")
+
+  // This is, byte for byte, what the page saved just before it had that checkbox.
+  saved =
+    saved_without_splicing.join("").replace(`"closing_lane":25`, `"closing_lane":25,"splicing":10`)
+  tab.store(:unsent, "job", saved)
+  tab.reload()
+  expect not tab.is_checked(no_closures) and advice(tab) == "Box 9 · Depot driveway"
+  tab.click(no_closures)
+  tab.reload()
+  expect tab.is_checked(no_closures) and advice(tab) == "The break is between box 8 and box 10"
+  tab.click("New job")
+  tab.click(each("Start", "Use the example"))
+  tab.click("Find the break")
+  expect not tab.is_checked(no_closures)
 }

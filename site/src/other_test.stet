@@ -20,9 +20,9 @@ fn record(measured: BoxResult) {
 }
 
 pub view OtherTestDialog(cable: Cable) {
-  // Another tab may remove the chosen box, or mark it unreachable.
+  // Another tab may remove the chosen box, or make it unreachable.
   live testable_id =
-    cable.boxes.first_where(it => it.id == @chosen_id and not it.is_unreachable)?.id
+    cable.boxes.first_where(it => it.id == @chosen_id and cable.can_reach(it))?.id
 
   // The view starts over with each job, but the file's vars don't.
   task start_closed { @is_open = false }
@@ -35,7 +35,7 @@ pub view OtherTestDialog(cable: Cable) {
         "Tested at"
         <select value={@testable_id} on.change={@chosen_id = value}>
           <option value="">"Choose a box"</option>
-          for index, box in cable.boxes if not box.is_unreachable {
+          for index, box in cable.boxes if cable.can_reach(box) {
             <option value="{box.id}">{words.title(cable, index + 1)}</option>
           }
         </select>

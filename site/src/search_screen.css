@@ -4,3 +4,6 @@
   .whereabouts { grid-area: 1 / 2; }
   .findings { grid-area: 1 / 1 / span 2; }
 }
+
+.closures { row-gap: 0.2rem; }
+.left-out { color: var(--muted-foreground); }

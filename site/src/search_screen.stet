@@ -40,7 +40,7 @@ pub view SearchScreen(job: Job, step: Step, repair: Repair?) {
   <OtherTestDialog cable={job.cable}/>
 }
 
-// This decides which box is requested, so it comes before the request.
+// These decide which box is requested, so they come before the request.
 view Whereabouts(job: Job) {
   <section class="panel whereabouts">
     <label>
@@ -51,9 +51,23 @@ view Whereabouts(job: Job) {
         }
       </select>
     </label>
+    <div class="row closures">
+      <label>
+        <input
+          type="checkbox"
+          checked={job.cable.has_no_closures}
+          on.change={session.change(it => it.set_no_closures(checked))}
+        />
+        "No lane closures today"
+      </label>
+      <small class="left-out" role="status">
+        if job.cable.has_no_closures { {words.left_out(job.cable)} }
+      </small>
+    </div>
   </section>
 }
 
+// These are just the boxes that she has marked, since only a mark can be lifted here.
 view UnreachableBoxes(job: Job) {
   if not job.cable.boxes.any(box => box.is_unreachable) { return }
   <section class="panel">

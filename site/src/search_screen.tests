@@ -62,7 +62,9 @@ test "where she is comes just above the advice, or beside its top, at any width 
   for width in [340, 390, 959, 960, 1280] {
     tab.resize(width, 800)
     (field, card) = (tab.bounding_box("You are at"), tab.bounding_box(css(".advice")))
-    is_just_above = 0.0 < card.y - (field.y + field.height) < 50.0
+    closures = tab.bounding_box(css(".closures"))
+    expect 0.0 < closures.y - (field.y + field.height) < 20.0 and closures.x == field.x
+    is_just_above = 0.0 < card.y - (closures.y + closures.height) < 50.0
     is_beside = field.x > card.x + card.width and 0.0 < field.y - card.y < 60.0
     expect (width, is_just_above, is_beside) == (width, width < 960, width >= 960)
   }

@@ -152,6 +152,7 @@ table Press      | screen: Str {
   other_test     | "Find the break"
   skip           | "Find the break"
   walk           | "Find the break"
+  no_closures    | "Find the break"
   landmark       | "Describe the cable"
   last_length    | "Describe the cable"
   hazard         | "Describe the cable"
@@ -179,7 +180,7 @@ fn Press.begin(self, tab: BrowserTab) {
     :location => tab.type("Location", "Elm and 3rd")
     :timing => tab.type("Minutes to test at a box", "9")
     :spare => tab.type("Spare wires in the cable", "Core 7")
-    :walk | :hazard | :remove_box => {}
+    :walk | :no_closures | :hazard | :remove_box => {}
   }
 }
 
@@ -191,6 +192,7 @@ fn Press.finish(self, tab: BrowserTab) {
     }
     :skip => tab.click("I can't get there")
     :walk => tab.type("You are at", "Button")
+    :no_closures => tab.click("No lane closures today")
     :hazard => tab.click("Flooding before box 2")
     :remove_box => tab.click("Remove box 2")
     else => tab.press("enter")

@@ -2,7 +2,7 @@
 // are evenly spaced, so that short spans stay readable.
 import icons { Icon }
 import markup
-import ./cable { RoadBox }
+import ./cable { Access }
 import ./figures
 import ./job { Job, Repair }
 import ./search { Step }
@@ -41,7 +41,8 @@ pub view Street(job: Job, step: Step, repair: Repair?) {
           <div class="point" style.left="0%"><figures.Cabinet/><div class="riser"></div></div>
           for index, box in job.cable.boxes {
             <Pit
-              box={box}
+              access={box.access}
+              is_unreachable={not job.cable.can_reach(box)}
               number={index + 1}
               title={words.title(job.cable, index + 1)}
               style.left="{across(index + 1, @count)}%"
@@ -118,14 +119,14 @@ view Chance(weight: Size, among: [Size]) {
   </div>
 }
 
-view Pit(box: RoadBox, number: Size, title: Str, ...div) {
-  <div class="point {box.access.name}" class.unreachable={box.is_unreachable} ...>
+view Pit(access: Access, is_unreachable: Bool, number: Size, title: Str, ...div) {
+  <div class="point {access.name}" class.unreachable={is_unreachable} ...>
     <div class="obstacle">
-      if box.is_unreachable {
+      if is_unreachable {
         <Icon name={icons.ban}/>
-      } else if box.access == :in_lane {
+      } else if access == :in_lane {
         <Icon name={icons.traffic_cone}/>
-      } else if box.access == :buried {
+      } else if access == :buried {
         <Icon name={icons.sprout}/>
       }
     </div>

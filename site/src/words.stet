@@ -36,6 +36,13 @@ pub fn way(cable: Cable, from: Size, to: Size) -> Text {
   "{distance(cable, from, to)} toward the {if to < from { "cabinet" } else { "button" }}"
 }
 
+// What a day with no lane closures does to this cable.
+pub fn left_out(cable: Cable) -> Text {
+  count = cable.boxes.count(box => box.access == :in_lane)
+  if count == 0 { return "No box is in a lane." }
+  "Leaves out {count.with_noun("box in a lane", "boxes in lanes")}."
+}
+
 pub fn reading(taken: Reading) -> Text {
   match (taken.toward_cabinet, taken.toward_button) {
     (:continuous, :open) => "Continuous to the cabinet, open to the button"
