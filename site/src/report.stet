@@ -31,10 +31,11 @@ fn evidence(job: Job) -> List<Text> {
   }
 
   for index, box in job.cable.boxes {
-    if box.is_unreachable {
+    if not job.cable.can_reach(box) {
       lines.push("{words.title(job.cable, index + 1)}: Unreachable")
     }
   }
 
+  if job.cable.has_no_closures { lines.push("No lane closures today") }
   lines
 }

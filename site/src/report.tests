@@ -1,5 +1,8 @@
 import test_tabs { open_tab }
-import ./steps { advice, find_the_break, record, record_at, record_spare, skip, start_job }
+import ./steps {
+  advice, find_the_break, narrow, record, record_at, record_spare, skip, start_job,
+  toggle_unreachable,
+}
 
 with test_tabs
 
@@ -83,4 +86,60 @@ test "whatever the page advises, a report can be copied that says the same" {
 
   tab.click("Copy a report")
   expect tab.copied() is some(copied) and copied.contains(advice(tab))
+}
+
+test "the report names the boxes in lanes, and says why, just while no lane can be closed" {
+  tab = open_tab("/")
+  narrow(tab)
+  tab.click("No lane closures today")
+  for _ in 0..2 { record_spare(tab, "Failed") }
+  tests = """
+    - Box 8 · New hydrant: Continuous to the cabinet, open to the button
+    - Box 10 · Creek culvert: Open to the cabinet, continuous to the button
+    - Spare Orange: Failed between box 8 and box 10
+    - Spare Blue: Failed between box 8 and box 10
+    """
+
+  tab.click("Copy a report")
+  expect tab.copied() == """
+    Cable fault: Harbor Road (an example)
+    The break is between box 8 and box 10.
+    Box 8 · New hydrant → Box 10 · Creek culvert, 95 m of cable.
+    Bypass: No. Every spare has failed between box 8 and box 10.
+    {tests}
+    - Box 6 · Mill St turn lane: Unreachable
+    - Box 9 · Depot driveway: Unreachable
+    - No lane closures today
+    """
+
+  tab.click("No lane closures today")
+  tab.click("Copy a report")
+  expect tab.copied() == """
+    Cable fault: Harbor Road (an example)
+    Still suspect between box 8 and box 10.
+    Test next: Box 9 · Depot driveway
+    Bypass: Not known yet. Find the faulty span first.
+    {tests}
+    """
+}
+
+test "a box in a lane that's also marked is reported once" {
+  tab = open_tab("/")
+  toggle_unreachable(tab, 9)
+  tab.click("No lane closures today")
+  tab.click("Copy a report")
+  expect tab.copied() is some(copied)
+    and copied.lines().filter(it => it.starts_with("-")) == [
+      "- Box 6 · Mill St turn lane: Unreachable",
+      "- Box 9 · Depot driveway: Unreachable",
+      "- No lane closures today",
+    ]
+}
+
+test "the report says that no lane can be closed, even if no box is in one" {
+  tab = open_tab("/")
+  start_job(tab, 1)
+  tab.click("No lane closures today")
+  tab.click("Copy a report")
+  expect tab.copied() is some(copied) and copied.ends_with("listed.\n- No lane closures today")
 }
