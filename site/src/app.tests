@@ -17,6 +17,12 @@ test "every screen fits a small phone, even with long names" {
   expect not tab.overflows_horizontally(css("html"))
   find_the_break(tab)
   expect not tab.overflows_horizontally(css("html"))
+  tab.click("No lane closures today")
+  tab.type("Spare wires in the cable", "{"Northbound".repeat(6)},")
+  tab.type("Spare", "Northbound".repeat(6))
+  tab.type("Outcome", "Good")
+  expect tab.has_text(css(".read-back"), "Northbound")
+  expect not tab.overflows_horizontally(css("html"))
 }
 
 test "no run of clicks and typing makes the page panic" {

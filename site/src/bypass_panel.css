@@ -5,6 +5,8 @@ h2 { outline: none; }
 .proposal { display: flex; flex-direction: column; gap: 0.8rem; }
 .proposal > :global(*) { margin-block: 0; }
 
+.conditions .badge { max-width: 100%; white-space: normal; overflow-wrap: anywhere; }
+
 .verdict {
   --tone: var(--suspect);
   padding: 0.75rem 1rem;
@@ -21,3 +23,4 @@ h2 { outline: none; }
 details { padding-bottom: 0; border: 0; }
 form { display: grid; grid-template-columns: repeat(2, minmax(0, 1fr)); gap: 0.75rem; max-width: none; }
 form > .row { grid-column: 1 / -1; }
+.read-back { min-width: 0; font-weight: 600; }

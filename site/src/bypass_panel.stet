@@ -1,5 +1,5 @@
 // Says whether a spare wire can bypass the fault, and asks for the tests that would settle it.
-import ./bypass { Condition, condition }
+import ./bypass { Condition, SpareTest, condition }
 import ./cable { Place, RoadBox }
 import ./job { Job, Repair, SpareResult }
 import ./session
@@ -185,6 +185,13 @@ view SpareForm(job: Job, suggested: Str, ends: Stretch, gap: Stretch, edit own: 
       <button class="primary" disabled={@entry.outcome is none or @from == @to}>
         "Record spare"
       </button>
+      <span class="read-back" role="status">
+        if @entry.outcome is some(outcome) and @from != @to {
+          over = Stretch { from: min(@from, @to), to: max(@from, @to) }
+          taken = SpareTest { wire: @entry.wire, over, is_good: outcome == :good }
+          "{taken.wire}: {words.spare_test(job.cable, taken)}"
+        }
+      </span>
       if @from == @to {
         <small class="danger">"Choose two different places."</small>
       } else if min(@from, @to) > gap.from or max(@from, @to) < gap.to {

@@ -1,6 +1,6 @@
 import test_tabs { BrowserTab, css, open_tab }
 import ./steps {
-  find_the_break, record, record_at, record_spare, remove_box, set_minutes, skip, start_job,
+  find_the_break, narrow, record, record_at, record_spare, remove_box, set_minutes, skip, start_job,
   toggle_unreachable, verdict,
 }
 
@@ -168,4 +168,34 @@ test "she's told to prove the cable dead before a spare's test that's the job's 
   tab.type("Spare wires in the cable", "Core 7,")
   expect tab.has_text(css(".verdict"), "Strap it to ground")
   expect tab.has_text(css("main"), "prove it dead")
+}
+
+fn read_back(tab: BrowserTab) -> Text { tab.texts(css(".read-back")).join("") }
+
+test "the form reads back what it will record, once it has an outcome and two places" {
+  tab = open_tab("/")
+  narrow(tab)
+  record(tab, "open", "continuous")
+  expect read_back(tab) == ""
+  tab.type("You are at", "Box 8 · New hydrant")
+  tab.type("Outcome", "Good")
+  expect read_back(tab) == "Orange: Good between box 8 and box 10"
+  tab.type("Tested to", "9")
+  expect read_back(tab) == "Orange: Good between box 8 and box 9"
+  tab.type("Tested from", "10")
+  tab.type("Outcome", "Failed")
+  expect read_back(tab) == "Orange: Failed between box 9 and box 10"
+  expect tab.is_visible("That doesn't cover the whole gap.")
+  tab.type("Tested to", "10")
+  expect read_back(tab) == ""
+}
+
+test "what's read back is what's recorded, though the boxes are renumbered meanwhile" {
+  tab = enter_own_test()
+  remove_box(open_tab("/"), 5)
+  expect read_back(tab) == "Blue: Failed between box 3 and box 9"
+  tab.click("Record spare")
+  expect tab.texts(css(".results strong")).last() == "Spare: Blue"
+  expect tab.texts(css(".results li span")).last() == "Failed between box 3 and box 9"
+  expect read_back(tab) == ""
 }
