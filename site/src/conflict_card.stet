@@ -1,8 +1,12 @@
 // Reports results that one break can't explain, and suggests what to check.
+import ./job { Job }
 import ./readings { Conflict }
 import ./words
 
-pub view ConflictCard(conflict: Conflict) {
+pub view ConflictCard(job: Job, conflict: Conflict) {
+  // The checks would have her meter and splice again at the boxes that she has tested.
+  live has_tested_in_lane = job.readings().any(it => job.cable.box_at(it.box)?.access == :in_lane)
+
   <section class="panel advice conflict">
     <hgroup>
       <p class="eyebrow">"Stop and check"</p>
@@ -32,6 +36,9 @@ pub view ConflictCard(conflict: Conflict) {
         }
       }
     </ul>
+    if job.cable.has_no_closures and @has_tested_in_lane {
+      <p><strong>"Leave any box in a lane out of these checks today."</strong></p>
+    }
     <p>"If a result was wrong, remove it under Results, and the search goes on."</p>
   </section>
 }

@@ -155,3 +155,14 @@ test "a spare's test that she's entering starts over if one of its ends is in a 
   tab.click(no_closures)
   expect tab.value("Outcome") == kept[0] and tab.value("Tested to") == kept[1]
 }
+
+test "the checks for a conflict don't send her back to a box in a lane" {
+  (box, is_in_lane) = each(("Box 6 · Mill St turn lane", true), ("Box 7 · Bakery", false))
+  caution = "Leave any box in a lane out of these checks today."
+  tab = open_tab("/")
+  record_at(tab, box, "continuous", "continuous")
+  expect not tab.is_visible(caution)
+  tab.click(no_closures)
+  expect advice(tab) == "One break can't explain these results"
+  expect tab.is_visible(caution) == is_in_lane
+}

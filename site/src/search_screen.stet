@@ -25,7 +25,7 @@ pub view SearchScreen(job: Job, step: Step, repair: Repair?) {
       match step {
         :test_next(candidates) => <RequestCard job={job} best={candidates[0]}/>
         :found(fault) => <FaultCard job={job} fault={fault}/>
-        :unexplained(conflict) => <ConflictCard conflict={conflict}/>
+        :unexplained(conflict) => <ConflictCard job={job} conflict={conflict}/>
       }
       if repair is some(planned) {
         <BypassPanel job={job} repair={planned} requested={@requested}/>
