@@ -14,7 +14,7 @@ It runs in the browser with no server, and is written in Stet. Stet's pages are 
 It opens on an example that you can try at once.
 
 1. Choose **New job**. Under **Describe the cable**, name the boxes, and give each span's length and history.
-2. Under **Find the break**, say where you are, go to the box that's requested, and record what the meter shows each way. **Why this box?** compares it with the others. You can test at another box, or mark one unreachable.
+2. Under **Find the break**, say where you are, go to the box that's requested, and record what the meter shows each way. **Why this box?** compares it with the others. You can test at another box, mark one unreachable, or tick **No lane closures today**.
 3. Once the span is found, or sooner under **Bypass it now?**, list the cable's spare wires if you haven't, and test the one that the page asks for. **Copy a report** gives the findings, the bypass's verdict and time, and every test as text.
 
 The job is saved in the browser as you go. What you type in a field is saved when you leave it or press Enter, and a test when you record it. Undo lasts until a reload, or until another tab changes the job.
@@ -57,6 +57,8 @@ These are proved of the job's own functions, which are the ones that the page ca
 | **Every recorded result counts,** at its own box and as it was read. So does every test of a spare, even if its ends are now unreachable. | `cable`, `job` |
 | **Each result removes exactly the spans that it clears,** which are those on a side that read continuous. If there's one break and the readings are true, its span is never removed, and no conflict is reported. | `readings`, `job` |
 | **An unreachable box is never requested,** for a test, for a spare's test or for a splice. Nor does the search request a box that already has a result. No other edit changes whether a box is marked unreachable. | `cable`, `search`, `job`, `repair` |
+| **While "No lane closures today" is ticked, no box in a lane is requested,** for a test, for a spare's test or for a splice. A box counts as unreachable just if she has marked it, or it's in a lane while that's ticked. No other edit ticks or unticks it. | `cable`, `job`, `repair` |
+| **Ticking or unticking it never changes a result, a spare's test, where she stands or a box's own mark.** Nor does it change which spans are suspect, or their weights, which give their chances. | `job`, `job_edits` |
 | **The requested box has the lowest expected time** for the whole remaining search, from where she stands. No order of tests does better on average. Of two boxes that tie, the nearer is requested. | `planner`, `search`, `optimality`, `job` |
 | **The plan uses the cable as it's described:** the weights given above, the walk at her pace, and the time to open and test each box. | `span`, `cable` |
 | **Results are reported as unexplained just when no one break fits them all.** The report names one or two recorded results that are enough to show it. | `readings`, `search`, `job` |
@@ -79,6 +81,7 @@ These are proved of the job's own functions, which are the ones that the page ca
 ## What's only tested
 
 - The page itself: that the forms record what was entered, that a number is read as it's written or refused with its range, and that the words, table, drawing and report show what the rules worked out, with their rounding. That includes when **Bypass it now?** is open, and that it says nothing of repairing the cable.
+- That the forms, the drawing and the report leave out the boxes in lanes on a day with no closures, the count of those boxes, the caution under a conflict, that a job starts unticked, and the read-back of a spare's test.
 - That a moved box lands where it's dropped, that changes to boxes, spans and timings take effect, that a spare is listed only once and goes when it's taken off, and that a box's id isn't used again.
 - Saving, Undo, the keyboard, fitting a phone, and two tabs at once, even if one missed the other's change or new job. Killing the browser is only imitated in the tests, and was tried by hand.
 - That nothing panics or overflows, which is tried with random presses and with the largest figures that the fields take.
