@@ -21,8 +21,7 @@ fn record(measured: BoxResult) {
 
 pub view OtherTestDialog(cable: Cable) {
   // Another tab may remove the chosen box, or make it unreachable.
-  live testable_id =
-    cable.boxes.first_where(it => it.id == @chosen_id and cable.can_reach(it))?.id
+  live testable_id = cable.boxes.first_where(it => it.id == @chosen_id and cable.can_reach(it))?.id
 
   // The view starts over with each job, but the file's vars don't.
   task start_closed { @is_open = false }
