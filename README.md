@@ -50,33 +50,39 @@ While **No lane closures today** is ticked, every box in a traffic lane counts a
 
 ## The rules that it keeps
 
-These are proved of the job's own functions, which are the ones that the page calls, for every call that returns.
+These are proved of the code that works out the advice and edits the job. The forms that feed it, and the words and pictures that show its answers, are only tested.
+
+A span is *suspect* until a result clears it. The *gap* runs between the nearest reachable places on either side of the suspect spans.
 
 | Rule | Claims in site/src |
 |-|-|
 | **Every recorded result counts,** at its own box and as it was read. So does every test of a spare, even if its ends are now unreachable. | `cable`, `job` |
 | **Each result removes exactly the spans that it clears,** which are those on a side that read continuous. If there's one break and the readings are true, its span is never removed, and no conflict is reported. | `readings`, `job` |
-| **An unreachable box is never requested,** for a test, for a spare's test or for a splice. Nor does the search request a box that already has a result. No other edit changes whether a box is marked unreachable. | `cable`, `search`, `job`, `repair` |
-| **While "No lane closures today" is ticked, no box in a lane is requested,** for a test, for a spare's test or for a splice. A box counts as unreachable just if she has marked it, or it's in a lane while that's ticked. No other edit ticks or unticks it. | `cable`, `job`, `repair` |
+| **An unreachable box is never requested,** for a test, for a spare's test or for a splice. Nor does the search request a box that already has a result. A box's mark changes only when she sets or lifts it. | `cable`, `search`, `job`, `repair` |
+| **While "No lane closures today" is ticked, no box in a lane is requested,** for a test, for a spare's test or for a splice. Apart from those, only the boxes that she has marked count as unreachable. Editing the rest of the job never ticks or unticks it. | `cable`, `job`, `repair` |
 | **Ticking or unticking it never changes a result, a spare's test, where she stands or a box's own mark.** Nor does it change which spans are suspect, or their weights, which give their chances. | `job`, `job_edits` |
 | **The requested box has the lowest expected time** for the whole remaining search, from where she stands. No order of tests does better on average. Of two boxes that tie, the nearer is requested. | `planner`, `search`, `optimality`, `job` |
 | **The plan uses the cable as it's described:** the weights given above, the walk at her pace, and the time to open and test each box. | `span`, `cable` |
-| **Results are reported as unexplained just when no one break fits them all.** The report names one or two recorded results that are enough to show it. | `readings`, `search`, `job` |
+| **A conflict is reported exactly when no single break fits all the results.** It names one or two recorded results that are enough to show that. | `readings`, `search`, `job` |
 | **The search ends with exactly the spans that fit the results,** and only once no reachable box could divide them. | `search`, `job` |
 | **A proposed bypass takes in every suspect span,** and ends only at places that can be reached. If there's one break and the readings are true, the break is between its ends. None is proposed while one break can't explain the results. | `repair` |
-| **"Yes" is said only of a listed spare with a good test over the whole bypass,** and with no failed test between its ends or inside that good test. If there's such a spare, the answer is "Yes". A spare is never requested between ends that it has failed between. With none listed, she's asked to list them. | `bypass`, `repair` |
-| **If the rules allow any bypass, the one that's proposed comes first in the order given above,** so none that's allowed in its place is quicker. Its time is the sum given above. Ends that are wider than the gap are quicker than the gap's own. | `bypass_time`, `repair` |
-| **The answer is "No" just when the search has ended, there are listed spares, and every one has failed inside the gap.** | `repair`, `words` |
+| **A bypass counts as proven only if its spare is listed, and has one good test over the whole of it.** None of that spare's failures may lie wholly inside that test. A spare is never proposed between two ends if it has a failure wholly between them. With no spare listed, she's asked to list them. | `bypass`, `repair` |
+| **The quickest proven bypass is proposed, or if there's none, the quickest that isn't ruled out.** Times and ties are as under "The bypass". Its ends are wider than the gap only if that's quicker. | `bypass_time`, `repair` |
+| **The verdict is "No" exactly when the search has ended, spares are listed, and every one has failed inside the gap.** | `repair`, `words` |
 | **Recording a spare's test never clears a span, or changes which box is requested.** | `job_edits` |
-| **A spare that's added is listed until it's taken off,** and no edit gives one wire two spellings. | `job`, `job_edits` |
-| **Removing a box never changes the length of cable between two places that remain, and never loses a hazard.** Its two spans become one, with their lengths added and each hazard that either had. It's refused just when that length would pass 99,999, and then nothing changes. | `span`, `cable`, `job_edits` |
+| **A spare that's added is listed until it's taken off,** and retyping its name in another case never makes a second wire of it. | `job`, `job_edits` |
+| **Removing a box never changes the length of cable between two places that remain, and never loses a hazard.** Its two spans become one, with their lengths added and each hazard that either had. It's refused exactly when that length would pass 99,999, and then nothing changes. | `span`, `cable`, `job_edits` |
 | **Recording a result or editing the cable keeps the other results.** A result goes only if it or its box is removed, and removing a box never forgets that a spare failed. Only moving a box changes the boxes' order. She's moved only by recording a result, saying where she is, or removing the box that she's at. | `job`, `job_edits` |
 
 ### Where the proofs stop
 
-- They start from the job as it's held, and end at its answers. No claim says what a form passes in, or what a view draws.
+- **They don't cover what a form records.** It can be a different spare from the one that she typed or chose, as REVIEWS.md shows.
+- **They don't cover the verdict's words, apart from "No".** That it says "Yes" only of a proven bypass, and names the right spare and ends, is only tested. So is the figure under **To finish**.
+- **They take the list of boxes as true.** Tests stay with their boxes, so moving a box changes which spans a result clears, and which a spare's good test covers.
+- **They take the box that she's at to be open if it has a result,** however long ago she tested it. A bypass then counts no lane or lid there, even if she has left and come back.
 - New job, Undo, Redo and another tab's save each replace the whole job, so the rules about edits don't cover them.
-- The expected time is an average by the spans' weights, which are rules of thumb. The walk to each box is rounded down to a second, and its claim reads the same table of paces as the code. Bypasses are timed and compared by those same seconds.
+- The expected time is an average by the spans' weights, which are rules of thumb. Walks are worked out in whole seconds, and the three walking speeds are only tested.
+- A proof says nothing about code that panics or never finishes.
 
 ## What's only tested
 
@@ -96,7 +102,7 @@ These are proved of the job's own functions, which are the ones that the page ca
 ## Other rules that you'd notice
 
 - A result that's open both ways, or continuous both ways, stops the search, as do two that disagree. It goes on once a result is removed. If the results leave no span, the drawing shows every span in doubt, with a "?".
-- The gap runs between the nearest places round the suspect spans that can be reached. The cabinet and the button always can be. If no bypass is proposed, the badges are for the gap. The form warns of a test that doesn't cover the gap, and not of one that only falls short of wider ends, since that can still prove a bypass.
+- The cabinet and the button can always be reached. If no bypass is proposed, the badges are for the gap. The form warns of a test that doesn't cover the gap, and not of one that only falls short of wider ends, since that can still prove a bypass.
 - An end's lane or lid is named even if it's set to take no minutes.
 - She can open or shut **Bypass it now?** at any time. It goes back to the rule when the rule's answer changes, or when another box in a lane or under a lid is requested. If every bypass is ruled out, the form is still there, folded.
 - Two good tests of a spare that meet don't add up to one, since neither passed through the splice between.
