@@ -35,3 +35,30 @@ I saw each of these. They follow from rules in README.md or the tickets, but cou
 - **Spans can stay ticked as cleared under a conflict.** Record continuous to the cabinet and open to the button at box 8, and open both ways at box 5. The first eight spans are still drawn as cleared, though the card says that there's a break on each side of box 5.
 - **A replaced job is gone for good after a reload,** since only Undo brings it back, and a phone may reload at any time. "Use the example" also resets her own minutes, so the next new job doesn't inherit them.
 - **A spare's test that was cleared from the form can come back.** Narrow the example, and choose Blue, "Good" and an end at box 9. Ticking "No lane closures today" clears the form, and unticking it restores the entry, with its outcome already chosen.
+
+## 2027-01-08, a second review, of commit 0230ba1
+
+The code is the same as above, so those three bugs stand. I found one more, a near relative of bug 1.
+
+I drove the released page in Chromium, wide and as a phone with touch, and looked where the first review didn't. Through 16,000 random presses and entries, the fields, the chances and the read-back agreed with the saved job, and each test was recorded as its form showed it. These also held: leaving the page and going Back, a tab of the previous version left open, plain HTTP, storage that throws, odd ways to write a number, dragging a box while a field is half typed, holding Enter down, a cable with no boxes, and dark and high-contrast colors. With 50 boxes and 24 spares, a press took about 0.2 s on a processor slowed four times.
+
+### Bug
+
+**4. Enter lists a spare even when the field is empty, and can put it in place of one that she erased.** Bug 1 needs a name that's part of another. This needs no name at all, so try any cure on both.
+
+- Input: in the example, record open to the cabinet and continuous to the button at box 8, and the reverse at box 7. Tap the name "Orange" under "Spare wires in the cable", erase it with Backspace, and press Enter.
+- Right: only Blue is listed, as happens if she presses Tab. By README.md, what she types is saved when she leaves a field or presses Enter, and she left it empty.
+- Seen: **Black** and Blue are listed, and the verdict is "Not known yet. Test Black between box 7 and box 8." She's told to ground a wire that she never said was spare. Black was highlighted in the suggestions, though she hadn't moved to it.
+- Likewise, in a new job, typing `Red,` and Enter lists Red and Black. And with both of the example's spares failed, a tap in the field and Enter turns "No" into "Test Black".
+
+### For the owner to decide
+
+I saw each of these. None breaks a written rule, but each could hurt her or the next shift.
+
+- **After a bypass, she's sent to test a cable that she was told to reconnect.** Narrow the example to boxes 8 to 10, and record Orange as good. The verdict says to "take off the straps, reconnect the cable". The card above it still asks her to part the splice at box 9 and meter it, also after a reload, and the report says "Test next: Box 9". Nothing says to disconnect the cable, prove it dead or strap it again, since that warning goes with the first result.
+- **The report leaves out the warning about a loose strap.** Record open to the cabinet and continuous to the button at box 1, and fail both spares. The page says "Check the ground strap at the cabinet. A loose one reads just like this break." The report, which may go into a work order, gives the break and "No" with no such doubt.
+- **The report doesn't say that a bypass ends in a lane.** Find the break between boxes 8 and 9, and record Orange as good. It says "Yes" and "About 21 min.", and nowhere that box 9 is in a lane, or that the time is from box 9 with its lane already closed. The next shift could send one worker.
+- **A stray tap on a box's handle turns the next press on another box into a move.** With the break found between boxes 7 and 8, tap box 8's handle, wait five seconds, and tap box 11's "Unreachable". Nothing is marked. Box 8 moves to eleventh place, the found span becomes four suspect ones, and a test is requested again. Only a shadow showed that the box was lifted. Tapping a handle and then a place is how the sortable list is meant to work.
+- **A box that was missed makes its span longer, and splits its history unevenly.** With that break, add a box and move it between boxes 7 and 8. The 60 m that was dug becomes 30 m undisturbed and 60 m dug, at 8% and 92%. Nothing asks her to correct them, so the fault's length can be reported as 30 or 60 m without having been measured.
+- **A spare that fails and then passes over the same ends stays failed.** With that break, record Orange as failed and then as good, as she would after finding its strap loose, and fail Blue. The verdict is "No. Every spare has failed", and doesn't say that Orange's tests disagree, or that removing the failure would give a bypass.
+- **"Why this box?" keeps its page as the search goes on.** With 50 boxes, turn to page 2, and record continuous to the cabinet and open to the button at the next two requests. Box 32 is requested, and the table shows only box 50, until she turns back.
