@@ -199,3 +199,17 @@ test "what's read back is what's recorded, though the boxes are renumbered meanw
   expect tab.texts(css(".results li span")).last() == "Failed between box 3 and box 9"
   expect read_back(tab) == ""
 }
+
+test "the spare that she chose is recorded, after a look at the cable and a conflict" {
+  tab = open_tab("/")
+  find_the_break(tab)
+  tab.type("Spare", "Blue")
+  tab.type("Tested to", "Box 10 · Creek culvert")
+  for screen in ["Describe the cable", "Find the break"] { tab.click(screen) }
+  record_at(tab, "Box 2 · Pharmacy", "open", "open")
+  tab.click("Undo")
+  tab.type("Outcome", "Good")
+  expect read_back(tab) == "Blue: Good between box 7 and box 10"
+  tab.click("Record spare")
+  expect verdict(tab) == "Yes. Blue tested good between box 7 and box 8."
+}
