@@ -1,7 +1,7 @@
 import test_tabs { BrowserTab, css, open_tab }
 import ./steps {
-  find_the_break, narrow, record, record_at, record_spare, remove_box, set_minutes, skip, start_job,
-  toggle_unreachable, verdict,
+  entered, find_the_break, narrow, record, record_at, record_spare, remove_box, set_minutes, skip,
+  start_job, toggle_unreachable, verdict,
 }
 
 with test_tabs
@@ -105,10 +105,6 @@ test "the spare that she chose is the one that's recorded, though she walked to 
   tab.type("You are at", "Box 8 · New hydrant")
   record_spare(tab, "Good")
   expect verdict(tab) == "Yes. Blue tested good between box 7 and box 8."
-}
-
-fn entered(tab: BrowserTab) -> List<Text> {
-  ["Spare", "Outcome", "Tested from", "Tested to"].map(label => tab.value(label))
 }
 
 // Blue failed between boxes 3 and 10, which is not the test that was asked for.

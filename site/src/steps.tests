@@ -38,6 +38,11 @@ pub fn record_spare_over(tab: BrowserTab, wire: Str, from: Str, to: Str, outcome
   record_spare(tab, outcome)
 }
 
+// What the form for a spare's test holds.
+pub fn entered(tab: BrowserTab) -> List<Text> {
+  ["Spare", "Outcome", "Tested from", "Tested to"].map(label => tab.value(label))
+}
+
 pub fn verdict(tab: BrowserTab) -> Text { tab.texts(css(".verdict strong")).join("") }
 
 pub fn bypass_time(tab: BrowserTab) -> Text { tab.texts(css(".verdict .time")).join("") }
