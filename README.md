@@ -17,7 +17,7 @@ It opens on an example that you can try at once.
 2. Under **Find the break**, say where you are, go to the box that's requested, and record what the meter shows each way. **Why this box?** compares it with the others. You can test at another box, mark one unreachable, or tick **No lane closures today**.
 3. Once the span is found, or sooner under **Bypass it now?**, list the cable's spare wires if you haven't, and test the one that the page asks for. **Copy a report** gives the findings, the bypass's verdict and time, and every test as text.
 
-The job is saved in the browser as you go. What you type in a field is saved when you leave it or press Enter, and a test when you record it. Undo lasts until a reload, or until another tab changes the job.
+The job is saved in the browser as you go. What you type in a field is saved when you leave it or press Enter, and a test when you record it. A reload clears a test that isn't recorded yet. Undo lasts until a reload, or until another tab changes the job.
 
     stet run --watch    # serves the page
     stet test           # needs Node 22.15 or later, and Chromium
@@ -107,7 +107,7 @@ A span is *suspect* until a result clears it. The *gap* runs between the nearest
 - She can open or shut **Bypass it now?** at any time. It goes back to the rule when the rule's answer changes, or when another box in a lane or under a lid is requested. If every bypass is ruled out, the form is still there, folded.
 - Two good tests of a spare that meet don't add up to one, since neither passed through the splice between.
 - A good test of a spare is doubted only by a failure that lies wholly inside it. A contradiction that takes three tests to show isn't noticed: a spare that's good from box 5 to 8 and from 7 to 10, but failed from 6 to 9, is offered for the gap from 7 to 8.
-- The form for a spare's test follows what's requested until she changes it, so saying where she is can move its ends. Then it keeps her choices, even if the search ends, unless that spare or one of those places goes, which clears the whole form.
+- The form for a spare's test follows what's requested until she changes it, so saying where she is can move its ends. Then it keeps her spare, outcome and ends, through a change of screen, a conflict that comes and goes, and the end of the search. The whole form is cleared when she records it, starts a new job or reloads the page, and when that spare is taken off the list or one of those ends is removed or can't be reached. Undo doesn't bring it back.
 - Once she has chosen an outcome, that form reads back what it will record, with the end nearer the cabinet first. It reads back nothing while both ends are the same place.
 - Spares' names that differ only in case, or in the spaces round them, are one wire. Any other change of name makes a new wire, with no tests.
 - The search's expected time leaves out fitting the straps, the bypass, the repair and the walk back. A bypass's time assumes that the spare passes. Each box in a lane needs its own closure.
@@ -120,7 +120,7 @@ A span is *suspect* until a result clears it. The *gap* runs between the nearest
 
 ## The code
 
-The rules are in the files above, with `stretch`, `survey` and `least_cost`. `quantity` reads the numbers that she types, `session` holds the saved job, `words` and `report` put it into sentences, and `app` is the top of the views.
+The rules are in the files above, with `stretch`, `survey` and `least_cost`. `quantity` reads the numbers that she types, `session` holds the saved job, `spare_entry` holds the spare's test that she's entering, `words` and `report` put it into sentences, and `app` is the top of the views.
 
 The page uses Stet's look, data table, sortable list, tabs, dialogs, menus, toasts, tooltips, MultiSelect, icons and undo. It leaves out two parts that might have fitted:
 

@@ -3,15 +3,13 @@ import ./bypass { Condition, SpareTest, condition }
 import ./cable { Place, RoadBox }
 import ./job { Job, Repair, SpareResult }
 import ./session
+import ./spare_entry { Entry }
 import ./spares_field { SparesField }
 import ./stretch { Stretch }
 import ./words
 
 // There's a requested box just while the search goes on.
 pub view BypassPanel(job: Job, repair: Repair, requested: RoadBox?) {
-  // The spare's test that she's entering is kept here, so that it outlasts the end of the search.
-  var own: Entry? = none
-
   <section class="panel bypass">
     if requested is some(box) {
       slow_box_id = if box.access == :sidewalk { none } else { some(box.id) }
@@ -23,16 +21,16 @@ pub view BypassPanel(job: Job, repair: Repair, requested: RoadBox?) {
         open={slow_box_id is not none or repair.bypass is :use_spare(_)}
       >
         <summary id="bypass">"Bypass it now?"</summary>
-        <Proposal job={job} repair={repair} own={edit @own}/>
+        <Proposal job={job} repair={repair}/>
       </details>
     } else {
       <h2 id="bypass" tabindex="-1">"Can a spare wire bypass it?"</h2>
-      <Proposal job={job} repair={repair} own={edit @own}/>
+      <Proposal job={job} repair={repair}/>
     }
   </section>
 }
 
-view Proposal(job: Job, repair: Repair, edit own: Entry?) {
+view Proposal(job: Job, repair: Repair) {
   live suggested: Text? = match repair.bypass {
     :test_spare(wire) | :use_spare(wire) => wire
     :find_span_first => job.spares[0]
@@ -53,7 +51,7 @@ view Proposal(job: Job, repair: Repair, edit own: Entry?) {
     if @suggested is some(wire) {
       <details open={repair.bypass is :test_spare(_)}>
         <summary>"Record a spare's test"</summary>
-        <SpareForm job={job} suggested={wire} ends={repair.ends} gap={repair.gap} own={edit @own}/>
+        <SpareForm job={job} suggested={wire} ends={repair.ends} gap={repair.gap}/>
       </details>
     }
     <SparesField spares={job.spares}/>
@@ -122,25 +120,13 @@ view ConditionBadge(wire: Str, found: Condition) {
   }
 }
 
-type Outcome = good | failed
-
-// The ends are places, so that they mean the same if the boxes are renumbered.
-data Entry { wire: Text, from: Place, to: Place, outcome: Outcome? = none }
-
-fn Entry.can_be_chosen(self, job: Job) -> Bool {
-  job.spares.has(@wire)
-    and [@from, @to].all(
-      end => job.cable.point_of(end) is some(point) and not job.cable.is_unreachable(point)
-    )
-}
-
-view SpareForm(job: Job, suggested: Str, ends: Stretch, gap: Stretch, edit own: Entry?) {
+view SpareForm(job: Job, suggested: Str, ends: Stretch, gap: Stretch) {
   // The form follows the suggestion only until she changes it. After that, following it would
   // record her outcome for a wire or a stretch that she didn't test.
-  live entry = if @own is some(own) and own.can_be_chosen(job) {
-    own
-  } else {
-    Entry { wire: suggested, from: job.cable.place_at(ends.from), to: job.cable.place_at(ends.to) }
+  live entry = spare_entry.own else Entry {
+    wire: suggested,
+    from: job.cable.place_at(ends.from),
+    to: job.cable.place_at(ends.to),
   }
 
   live from = job.cable.point_of(@entry.from) else panic("an entry's ends are on the cable")
@@ -149,7 +135,7 @@ view SpareForm(job: Job, suggested: Str, ends: Stretch, gap: Stretch, edit own: 
   fn record() {
     is_good = (@entry.outcome else return) == :good
     measured = SpareResult { wire: @entry.wire, from: @entry.from, to: @entry.to, is_good }
-    @own = none
+    spare_entry.clear()
     session.change(it => it.record_spare(measured))
     Window.focus("bypass")
   }
@@ -157,13 +143,16 @@ view SpareForm(job: Job, suggested: Str, ends: Stretch, gap: Stretch, edit own: 
   <form on.submit={record()}>
     <label>
       "Spare"
-      <select value={@entry.wire} on.change={@own = Entry { ..@entry, wire: value }}>
+      <select value={@entry.wire} on.change={spare_entry.set(Entry { ..@entry, wire: value })}>
         for spare in job.spares { <option value={spare}>{spare}</option> }
       </select>
     </label>
     <label>
       "Outcome"
-      <select value={@entry.outcome} on.change={@own = Entry { ..@entry, outcome: value }}>
+      <select
+        value={@entry.outcome}
+        on.change={spare_entry.set(Entry { ..@entry, outcome: value })}
+      >
         <option value="">"Choose one"</option>
         <option value="good">"Good"</option>
         <option value="failed">"Failed"</option>
@@ -173,13 +162,13 @@ view SpareForm(job: Job, suggested: Str, ends: Stretch, gap: Stretch, edit own: 
       label="Tested from"
       job={job}
       point={@from}
-      on.change={@own = Entry { ..@entry, from: value }}
+      on.change={spare_entry.set(Entry { ..@entry, from: value })}
     />
     <EndField
       label="Tested to"
       job={job}
       point={@to}
-      on.change={@own = Entry { ..@entry, to: value }}
+      on.change={spare_entry.set(Entry { ..@entry, to: value })}
     />
     <div class="row">
       <button class="primary" disabled={@entry.outcome is none or @from == @to}>
