@@ -235,8 +235,13 @@ pub fn Job.change_spares(edit self, shown: [Text], chosen: [Text]) {
     (shown.has(wire) and not chosen.has(wire)) or is_listed(wire, @spares)
   }
 
+  // Another would be to list a wire that she never named, and so to have her ground it.
+  claim every wire in @spares { is_listed(wire, chosen) or is_listed(wire, old @spares) }
+
   var names = @spares.filter(it => chosen.has(it) or not shown.has(it))
   for index, name in chosen {
+    invariant every it in names { chosen.has(it) or @spares.has(it) }
+
     if not shown.has(name) { names.insert(min(index, names.size), name) }
   }
 

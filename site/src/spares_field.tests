@@ -1,4 +1,6 @@
+import json
 import test_tabs { BrowserTab, css, open_tab, role }
+import ./job { Job }
 import ./steps { find_the_break, record, record_spare, start_job, verdict }
 
 with test_tabs
@@ -38,4 +40,29 @@ test "a name that she erases goes at Enter, and nothing takes its place" {
   tab.press("enter")
   expect listed(tab) == ["Blue"]
   expect verdict(tab) == "Not known yet. Test Blue between box 7 and box 8."
+}
+
+// These are blank, listed, part of a color's name, a whole one, or like none.
+const names: List<Text> = ["", " ", "Red", "red", "Re", "A", "b", "/", "White", "black", "Core 7"]
+
+// A plain account of the list, which starts as Red and Blue. She may be correcting Blue.
+fn expected_after(typed: Str, is_correction: Bool) -> List<Text> {
+  kept: List<Text> = if is_correction { ["Red"] } else { ["Red", "Blue"] }
+  if typed.is_blank() or typed.lower_ascii() == "red" { kept } else { kept + ["{typed}"] }
+}
+
+test "the list gains just what she typed, whichever keys she ends it with" {
+  set_time_limit(120s)
+  keys = each("enter", "enter enter", ", enter", "tab")
+  is_correction = each(false, true)
+  var job = Job.blank("", 0, 40, :meters)
+  job.set_spares(["Red", "Blue"])
+  tab = open_tab("/")
+  for index, typed in names {
+    tab.store(:unsent, "job", json.encode(job.with_id("{index}")))
+    if is_correction { tab.click(role(:button, "Blue")) }
+    tab.type(field, typed)
+    for key in keys.words() { tab.press(key) }
+    expect (typed, listed(tab)) == (typed, expected_after(typed, is_correction))
+  }
 }
