@@ -70,13 +70,13 @@ A span is *suspect* until a result clears it. The *gap* runs between the nearest
 | **The quickest proven bypass is proposed, or if there's none, the quickest that isn't ruled out.** Times and ties are as under "The bypass". Its ends are wider than the gap only if that's quicker. | `bypass_time`, `repair` |
 | **The verdict is "No" exactly when the search has ended, spares are listed, and every one has failed inside the gap.** | `repair`, `words` |
 | **Recording a spare's test never clears a span, or changes which box is requested.** | `job_edits` |
-| **A spare that's added is listed until it's taken off,** and retyping its name in another case never makes a second wire of it. | `job`, `job_edits` |
+| **A spare that's added is listed until it's taken off,** and no other wire is listed with it. Retyping its name in another case never makes a second wire of it. | `job`, `job_edits` |
 | **Removing a box never changes the length of cable between two places that remain, and never loses a hazard.** Its two spans become one, with their lengths added and each hazard that either had. It's refused exactly when that length would pass 99,999, and then nothing changes. | `span`, `cable`, `job_edits` |
 | **Recording a result or editing the cable keeps the other results.** A result goes only if it or its box is removed, and removing a box never forgets that a spare failed. Only moving a box changes the boxes' order. She's moved only by recording a result, saying where she is, or removing the box that she's at. | `job`, `job_edits` |
 
 ### Where the proofs stop
 
-- **They don't cover what a form records.** It can be a different spare from the one that she typed or chose, as REVIEWS.md shows.
+- **They don't cover what a form records.** That a spare is listed, or has a test recorded, only as she named or chose it is only tested.
 - **They don't cover the verdict's words, apart from "No".** That it says "Yes" only of a proven bypass, and names the right spare and ends, is only tested. So is the figure under **To finish**.
 - **They take the list of boxes as true.** Tests stay with their boxes, so moving a box changes which spans a result clears, and which a spare's good test covers.
 - **They take the box that she's at to be open if it has a result,** however long ago she tested it. A bypass then counts no lane or lid there, even if she has left and come back.
@@ -109,6 +109,7 @@ A span is *suspect* until a result clears it. The *gap* runs between the nearest
 - A good test of a spare is doubted only by a failure that lies wholly inside it. A contradiction that takes three tests to show isn't noticed: a spare that's good from box 5 to 8 and from 7 to 10, but failed from 6 to 9, is offered for the gap from 7 to 8.
 - The form for a spare's test follows what's requested until she changes it, so saying where she is can move its ends. Then it keeps her spare, outcome and ends, through a change of screen, a conflict that comes and goes, and the end of the search. The whole form is cleared when she records it, starts a new job or reloads the page, and when that spare is taken off the list or one of those ends is removed or can't be reached. Undo doesn't bring it back.
 - Once she has chosen an outcome, that form reads back what it will record, with the end nearer the cabinet first. It reads back nothing while both ends are the same place.
+- The field for spares suggests no names. Enter, Tab or a comma lists just what she typed, and nothing if that's blank or already listed.
 - Spares' names that differ only in case, or in the spaces round them, are one wire. Any other change of name makes a new wire, with no tests.
 - The search's expected time leaves out fitting the straps, the bypass, the repair and the walk back. A bypass's time assumes that the spare passes. Each box in a lane needs its own closure.
 - Results stay with their boxes when the list is reordered. A box is moved together with the span before it. Removing a box removes the tests made there. The exception is a spare's failure, which then runs on to the next place outward, so that a broken wire isn't offered as a bypass. The list and the report give it that wider stretch, and it can still be removed by hand.
