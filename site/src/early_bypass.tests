@@ -1,7 +1,8 @@
 // The bypass that's offered while a test is still requested.
 import test_tabs { BrowserTab, css, open_tab }
 import ./steps {
-  advice, bypass_time, chances, narrow, record, record_spare, skip, toggle_unreachable, verdict,
+  advice, bypass_time, chances, narrow, record, record_spare, report, skip, toggle_unreachable,
+  verdict,
 }
 
 with test_tabs
@@ -12,11 +13,6 @@ fn is_open(tab: BrowserTab) -> Bool { tab.is_visible(css(".verdict")) }
 
 fn request(tab: BrowserTab) -> (Text, List<Text>, Text) {
   (advice(tab), tab.texts(css(".costs dt + dd")), chances(tab))
-}
-
-fn report(tab: BrowserTab) -> Text {
-  tab.click("Copy a report")
-  tab.copied() else panic("nothing was copied")
 }
 
 test "a bypass of the whole cable is offered from the start, folded shut" {

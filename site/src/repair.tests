@@ -1,6 +1,6 @@
 import test_tabs { BrowserTab, css, open_tab }
 import ./steps {
-  advice, bypass_time, narrow, obstacles, record, record_spare_over, set_minutes,
+  advice, bypass_time, find_by_the_lane, obstacles, record_spare_over, set_minutes,
   toggle_unreachable, verdict,
 }
 
@@ -9,11 +9,9 @@ with test_tabs
 const closing_lane = "Extra minutes to close a lane"
 const wider_is_quicker = "These wider ends are quicker than a bypass between box 8 and box 9, the nearest places that can be reached."
 
-// The break is between box 8 and box 9, and she's at box 9, which is in a lane.
 fn found() -> BrowserTab {
   tab = open_tab("/")
-  narrow(tab)
-  record(tab, "open", "continuous")
+  find_by_the_lane(tab)
   tab
 }
 

@@ -25,6 +25,12 @@ pub fn narrow(tab: BrowserTab) {
   record(tab, "open", "continuous")
 }
 
+// In the example job, three tests put the break between boxes 8 and 9. She's at box 9, in a lane.
+pub fn find_by_the_lane(tab: BrowserTab) {
+  narrow(tab)
+  record(tab, "open", "continuous")
+}
+
 pub fn record_spare(tab: BrowserTab, outcome: Str) {
   tab.type("Outcome", outcome)
   tab.click("Record spare")
@@ -48,6 +54,11 @@ pub fn verdict(tab: BrowserTab) -> Text { tab.texts(css(".verdict strong")).join
 pub fn bypass_time(tab: BrowserTab) -> Text { tab.texts(css(".verdict .time")).join("") }
 
 pub fn obstacles(tab: BrowserTab) -> Text { tab.texts(css(".verdict .obstacles")).join("") }
+
+pub fn report(tab: BrowserTab) -> Text {
+  tab.click("Copy a report")
+  tab.copied() else panic("nothing was copied")
+}
 
 pub fn set_minutes(tab: BrowserTab, label: Str, minutes: Int) {
   tab.click("Describe the cable")
