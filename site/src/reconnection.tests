@@ -1,5 +1,7 @@
 // Once a spare has tested good, she may have spliced it in and reconnected the cable.
 import test_tabs { BrowserTab, css, open_tab }
+import ./job { BoxResult }
+import ./small_jobs { show, suspecting, test_spare }
 import ./steps {
   advice, find_by_the_lane, narrow, record_spare, record_spare_over, report, verdict,
 }
@@ -8,9 +10,11 @@ with test_tabs
 
 const warning = "If the cable has been reconnected, first disconnect it and prove it dead. Before a test at a box, take out any bypass and put the straps back."
 
+fn times_warned(text: Str) -> Int { text.split_text(warning).list().size - 1 }
+
 // How often the page gives it, and how often the report does.
 fn warnings(tab: BrowserTab) -> List<Int> {
-  [tab.screen(), report(tab)].map(text => text.split_text(warning).list().size - 1)
+  [tab.screen(), report(tab)].map(text => times_warned(text))
 }
 
 test "a box that's requested after a spare has tested good comes with the warning" {
@@ -35,4 +39,49 @@ test "so does a spare's test that's asked for after another has tested good" {
   tab.click("No lane closures today")
   expect verdict(tab) == "Not known yet. Test Orange between box 8 and box 10."
   expect warnings(tab) == [1, 1]
+}
+
+// Each is a spare's name, the ends of its test, and whether it was good. Green isn't listed.
+const histories: List<List<(Text, Size, Size, Bool)>> = [
+  [],
+  [("Red", 1, 2, false)],
+  [("Red", 0, 4, true)],
+  [("Blue", 3, 4, true)],
+  [("Green", 0, 4, true)],
+  [("Red", 0, 4, true), ("Red", 1, 2, false)],
+  [("Red", 0, 4, true), ("Red", 1, 2, false), ("Blue", 1, 2, false)],
+]
+
+// It goes by the words that she reads, and not by how they were worked out.
+fn expect_warning_if_asked(text: Str, has_passed: Bool) {
+  request = ["Test next", "Not known yet. Test "].filter_map(it => text.find_bytes(it)).min()
+  if has_passed and request is some(at) {
+    expect text[..at].contains(warning) and times_warned(text) == 1
+  } else {
+    expect times_warned(text) == 0
+  }
+}
+
+test "it's given once, ahead of the request, just if a spare has passed and a test is asked for" {
+  set_time_limit(120s)
+  (from, to) = each((0, 4), (1, 3), (1, 2))
+  tab = open_tab("/")
+  for history in histories {
+    for change in ["nothing", "box 2 unreachable", "no spares", "a conflict"] {
+      var job = suspecting(from, to)
+      for (wire, one, other, is_good) in history { test_spare(edit job, wire, one, other, is_good) }
+      match change {
+        "box 2 unreachable" => job.set_unreachable(2, true)
+        "no spares" => job.set_spares([])
+        "a conflict" =>
+          job.record(BoxResult { box_id: 2, toward_cabinet: :open, toward_button: :open })
+        else => {}
+      }
+
+      show(tab, job)
+      for text in [tab.screen(), report(tab)] {
+        expect_warning_if_asked(text, history.any(it => it.3))
+      }
+    }
+  }
 }
