@@ -39,6 +39,8 @@ The page plans a bypass at every stage, unless one break can't explain the resul
 
 **While a test is still requested,** the verdict is under **Bypass it now?** That's folded shut, unless the requested box is in a lane or has a buried lid, or the verdict is "Yes". The page never says "No" there, or to repair the cable, since a shorter bypass may yet work. A spare's test never clears a span or changes the request.
 
+**Once any spare has a good test on record,** the cable may have been reconnected. So whenever a test is asked for, at a box or of a spare, the page and the report each warn her once, ahead of the request, to disconnect it and prove it dead. That holds even if the good test is doubted, or its spare is no longer listed. The warning goes if that test does, as when a box at one of its ends is removed. It isn't given under a conflict, where no test is requested.
+
 ## A day with no lane closures
 
 While **No lane closures today** is ticked, every box in a traffic lane counts as unreachable: for the search, the bypass, the forms, the drawing and the report. That includes the box that she's at, whatever a closure's minutes are, and it follows a change of access at once. The page says how many boxes it leaves out, and the report ends by saying that it's ticked.

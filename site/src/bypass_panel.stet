@@ -41,6 +41,9 @@ view Proposal(job: Job, repair: Repair) {
     if job.results.is_empty() and job.spare_results.is_empty() {
       <p class="alert warning">"First disconnect the cable, and prove it dead."</p>
     }
+    if words.warning_before_bypass(job, repair) is some(warning) {
+      <p class="alert warning" role="alert">{warning}</p>
+    }
     <Verdict job={job} repair={repair}/>
     <WhyWider job={job} repair={repair}/>
     <div class="row conditions">

@@ -44,6 +44,7 @@ test "a spare that passes gives a bypass in place of a closure, and the request 
   expect report(tab) == """
     Cable fault: Harbor Road (an example)
     Still suspect between box 8 and box 10.
+    If the cable has been reconnected, first disconnect it and prove it dead. Before a test at a box, take out any bypass and put the straps back.
     Test next: Box 9 · Depot driveway
     Bypass: Yes. Orange tested good between box 8 and box 10.
     About 22 min.

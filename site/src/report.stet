@@ -4,13 +4,15 @@ import ./words
 
 pub fn write(job: Job) -> Text {
   heading = if job.title.is_blank() { "Cable fault" } else { "Cable fault: {job.title}" }
-  ([heading] + findings(job) + bypass(job) + evidence(job).map(line => "- {line}")).join("\n")
+  advice = (findings(job) + bypass(job)).filter_map(it => it)
+  ([heading] + advice + evidence(job).map(line => "- {line}")).join("\n")
 }
 
-fn findings(job: Job) -> List<Text> {
+fn findings(job: Job) -> List<Text?> {
   match job.step() {
     :test_next(candidates) => [
       "Still suspect {words.between(job.cable, job.suspects())}.",
+      words.warning_before_test(job),
       "Test next: {words.title(job.cable, candidates[0].box)}",
     ]
     :found(fault) => ["{words.finding(job, fault)}.", "{words.extent(job.cable, fault)}."]
@@ -18,10 +20,14 @@ fn findings(job: Job) -> List<Text> {
   }
 }
 
-fn bypass(job: Job) -> List<Text> {
+fn bypass(job: Job) -> List<Text?> {
   repair = job.current_repair() else return []
-  details = [words.bypass_time(repair), words.caveat(repair)].filter_map(it => it)
-  ["Bypass: {words.verdict(job, repair)}"] + details
+  [
+    words.warning_before_bypass(job, repair),
+    "Bypass: {words.verdict(job, repair)}",
+    words.bypass_time(repair),
+    words.caveat(repair),
+  ]
 }
 
 fn evidence(job: Job) -> List<Text> {

@@ -12,6 +12,9 @@ pub view RequestCard(job: Job, best: Candidate) {
   box = job.cable.box_at(best.box) else return
 
   <section class="panel advice">
+    if words.warning_before_test(job) is some(warning) {
+      <p class="alert warning" role="alert">{warning}</p>
+    }
     <hgroup aria-live="polite">
       <p class="eyebrow">"Test next"</p>
       <h2 id="advice" tabindex="-1">{words.title(job.cable, best.box)}</h2>

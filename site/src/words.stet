@@ -112,6 +112,18 @@ pub fn caveat(repair: Repair) -> Text? {
   }
 }
 
+// Any spare that has passed may be in use by now, even if its test is doubted or it isn't listed.
+pub fn warning_before_test(job: Job) -> Text? {
+  if not job.spare_results.any(it => it.is_good) { return none }
+  "If the cable has been reconnected, first disconnect it and prove it dead. Before a test at a box, take out any bypass and put the straps back."
+}
+
+// While the search goes on, the warning has already come with the box that's requested.
+pub fn warning_before_bypass(job: Job, repair: Repair) -> Text? {
+  if repair.is_searching or repair.bypass is not :test_spare(_) { return none }
+  warning_before_test(job)
+}
+
 // What has to be done before she can splice at the two ends.
 pub fn obstacles(job: Job, ends: Stretch) -> Text {
   sentences = [ends.from, ends.to].filter_map(end => match job.access_for_splice(end) {
