@@ -1,7 +1,12 @@
-import test_tabs { open_tab }
-import ./steps { bypass_time, narrow, obstacles, record, record_spare, set_minutes, start_job }
+import test_tabs { BrowserTab, open_tab }
+import ./steps {
+  bypass_time, find_by_the_lane, find_the_break, narrow, obstacles, record, record_spare, report,
+  set_minutes, start_job,
+}
 
 with test_tabs
+
+const still_closed = "Box 9 is in a lane, and this time assumes that it's still closed."
 
 test "a bypass takes a test and a walk less once it's proven, and has no time if there's none" {
   tab = open_tab("/")
@@ -38,4 +43,34 @@ test "each end's lid or lane is named and counted, unless she's at that box and 
   tab.type("You are at", "Box 1")
   expect obstacles(tab) == "There's a lane to close at box 2."
   expect bypass_time(tab) == "About 52 min if the spare passes."
+}
+
+// The report has the time on one line, and the sentences on the next.
+fn expect_both_to_say(tab: BrowserTab, time: Str, sentences: Str) {
+  expect bypass_time(tab) == time and obstacles(tab) == sentences
+  expect report(tab).contains("\n{time}\n{sentences}\n")
+}
+
+test "the page and the report say that an end is in a lane, even while she's at it" {
+  tab = open_tab("/")
+  find_by_the_lane(tab)
+  record_spare(tab, "Good")
+  expect_both_to_say(tab, "About 21 min.", still_closed)
+  tab.type("You are at", "Cabinet")
+  expect_both_to_say(tab, "About 51 min.", "There's a lane to close at box 9.")
+  tab.reload()
+  tab.type("You are at", "Box 9 · Depot driveway")
+  expect_both_to_say(tab, "About 21 min.", still_closed)
+
+  tab.click("Describe the cable")
+  tab.type("Access to box 8", "Buried or stuck lid")
+  tab.click("Find the break")
+  expect_both_to_say(tab, "About 31 min.", "There's a lid to free at box 8. {still_closed}")
+}
+
+test "the report also says when there's no lane or lid" {
+  tab = open_tab("/")
+  find_the_break(tab)
+  record_spare(tab, "Good")
+  expect_both_to_say(tab, "About 21 min.", "There's no lane to close or lid to free.")
 }
