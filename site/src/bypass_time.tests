@@ -1,4 +1,7 @@
 import test_tabs { BrowserTab, open_tab }
+import ./cable { Access, Timings }
+import ./job { Job }
+import ./small_jobs { show, suspecting, test_spare }
 import ./steps {
   bypass_time, find_by_the_lane, find_the_break, narrow, obstacles, record, record_spare, report,
   set_minutes, start_job,
@@ -73,4 +76,45 @@ test "the report also says when there's no lane or lid" {
   find_the_break(tab)
   record_spare(tab, "Good")
   expect_both_to_say(tab, "About 21 min.", "There's no lane to close or lid to free.")
+}
+
+// What README.md has the page say of one end. The boxes' ids are their numbers.
+fn sentence_for(job: Job, end: Size) -> Text? {
+  is_open = job.standing == :box(end) and job.results.any(it => it.box_id == end)
+  match (job.cable.box_at(end)?.access, is_open) {
+    (some(:in_lane), true) =>
+      "Box {end} is in a lane, and this time assumes that it's still closed."
+    (some(:in_lane), false) => "There's a lane to close at box {end}."
+    (some(:buried), false) => "There's a lid to free at box {end}."
+    else => none
+  }
+}
+
+test "both say the same of each end, whatever its access is and wherever she stands" {
+  set_time_limit(120s)
+
+  // With box 2 unreachable, the bypass ends at box 3, which has no result.
+  (to, is_box_2_marked) = each((2, false), (2, true), (3, false))
+  is_proven = each(false, true)
+  var job = suspecting(1, to)
+  job.set_unreachable(2, is_box_2_marked)
+  if is_proven { test_spare(edit job, "Red", 0, 4, true) }
+
+  // With no minutes for a lane or a lid, nothing is gained by going past one.
+  job.change_timings(it => it = Timings { closing_lane: 0, freeing_lid: 0 })
+  far_end = if is_box_2_marked { 3 } else { to }
+  tab = open_tab("/")
+  for near in Access.all {
+    for far in Access.all {
+      job.change_box(1, box => box.access = near)
+      job.change_box(far_end, box => box.access = far)
+      for point in [0, 1, far_end] {
+        job.stand_at(job.cable.place_at(point))
+        show(tab, job)
+        said = [1, far_end].filter_map(end => sentence_for(job, end)).join(" ")
+        expected = if said.is_empty() { "There's no lane to close or lid to free." } else { said }
+        expect_both_to_say(tab, bypass_time(tab), expected)
+      }
+    }
+  }
 }

@@ -126,6 +126,14 @@ pub fn warning_before_bypass(job: Job, repair: Repair) -> Text? {
 
 // What has to be done before she can splice at the two ends.
 pub fn obstacles(job: Job, ends: Stretch) -> Text {
+  // The harm would be to send one worker to a box in a lane.
+  claim every end in [ends.from, ends.to] {
+    if job.cable.box_at(end)?.access == :in_lane {
+      result.contains("There's a lane to close at box {end}.")
+        or result.contains("Box {end} is in a lane, and this time assumes that it's still closed.")
+    }
+  }
+
   sentences = [ends.from, ends.to].filter_map(end => match job.access_for_splice(end) {
     :sidewalk => none
     :buried => some("There's a lid to free at {place(job.cable, end)}.")
