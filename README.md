@@ -15,7 +15,7 @@ It opens on an example that you can try at once.
 
 1. Choose **New job**. Under **Describe the cable**, name the boxes, and give each span's length and history.
 2. Under **Find the break**, say where you are, go to the box that's requested, and record what the meter shows each way. **Why this box?** compares it with the others. You can test at another box, mark one unreachable, or tick **No lane closures today**.
-3. Once the span is found, or sooner under **Bypass it now?**, list the cable's spare wires if you haven't, and test the one that the page asks for. **Copy a report** gives the findings, the bypass's verdict and time, and every test as text.
+3. Once the span is found, or sooner under **Bypass it now?**, list the cable's spare wires if you haven't, and test the one that the page asks for. **Copy a report** gives the findings, the bypass's verdict, time, lanes and lids, and every test as text.
 
 The job is saved in the browser as you go. What you type in a field is saved when you leave it or press Enter, and a test when you record it. A reload clears a test that isn't recorded yet. Undo lasts until a reload, or until another tab changes the job.
 
@@ -35,7 +35,9 @@ The page plans a bypass at every stage, unless one break can't explain the resul
 - each end's extra minutes for a lid or a lane, except at the box that she's at, if that has a result and so is open;
 - one test and one more walk between the ends, if the spare isn't yet proven.
 
-**The one that's proposed** is the quickest that's proven, or if there's none, the quickest that isn't ruled out. A tie goes to the shortest length of cable, then to the one nearer the cabinet, then to the spare listed first. The page says which ends need a lane closed or a lid freed, and why the ends are wider than the fault, if they are. The badges, the form for a spare's test and the drawing follow those ends.
+**The one that's proposed** is the quickest that's proven, or if there's none, the quickest that isn't ruled out. A tie goes to the shortest length of cable, then to the one nearer the cabinet, then to the spare listed first. The page says why the ends are wider than the fault, if they are. The badges, the form for a spare's test and the drawing follow those ends.
+
+**After the time,** the page and the report say which ends need a lane closed or a lid freed, or that there's none. The page can't know whether a lane is still closed, as when she comes back to a tested box the next day. So if an end's lane adds no minutes because she's at that box, both say that it's in a lane, and that the time assumes that it's still closed. If it isn't, the time is short by one closure, and another bypass may be quicker. A lid at that box is taken to be free, and isn't mentioned.
 
 **While a test is still requested,** the verdict is under **Bypass it now?** That's folded shut, unless the requested box is in a lane or has a buried lid, or the verdict is "Yes". The page never says "No" there, or to repair the cable, since a shorter bypass may yet work. A spare's test never clears a span or changes the request.
 
@@ -52,7 +54,7 @@ While **No lane closures today** is ticked, every box in a traffic lane counts a
 
 ## The rules that it keeps
 
-These are proved of the code that works out the advice and edits the job. The forms that feed it, and the words and pictures that show its answers, are only tested.
+These are proved of the code that works out the advice and edits the job. The forms that feed it, and the words and pictures that show its answers, are only tested, except where a row names `words`.
 
 A span is *suspect* until a result clears it. The *gap* runs between the nearest reachable places on either side of the suspect spans.
 
@@ -70,6 +72,7 @@ A span is *suspect* until a result clears it. The *gap* runs between the nearest
 | **A proposed bypass takes in every suspect span,** and ends only at places that can be reached. If there's one break and the readings are true, the break is between its ends. None is proposed while one break can't explain the results. | `repair` |
 | **A bypass counts as proven only if its spare is listed, and has one good test over the whole of it.** None of that spare's failures may lie wholly inside that test. A spare is never proposed between two ends if it has a failure wholly between them. With no spare listed, she's asked to list them. | `bypass`, `repair` |
 | **The quickest proven bypass is proposed, or if there's none, the quickest that isn't ruled out.** Times and ties are as under "The bypass". Its ends are wider than the gap only if that's quicker. | `bypass_time`, `repair` |
+| **The sentences on a bypass's lanes and lids name each end that's in a lane,** wherever she stands. That the page and the report show them is only tested. | `words` |
 | **The verdict is "No" exactly when the search has ended, spares are listed, and every one has failed inside the gap.** | `repair`, `words` |
 | **Recording a spare's test never clears a span, or changes which box is requested.** | `job_edits` |
 | **A spare that's added is listed until it's taken off,** and no other wire is listed with it. Retyping its name in another case never makes a second wire of it. | `job`, `job_edits` |
@@ -81,7 +84,7 @@ A span is *suspect* until a result clears it. The *gap* runs between the nearest
 - **They don't cover what a form records.** That a spare is listed, or has a test recorded, only as she named or chose it is only tested.
 - **They don't cover the verdict's words, apart from "No".** That it says "Yes" only of a proven bypass, and names the right spare and ends, is only tested. So is the figure under **To finish**.
 - **They take the list of boxes as true.** Tests stay with their boxes, so moving a box changes which spans a result clears, and which a spare's good test covers.
-- **They take the box that she's at to be open if it has a result,** however long ago she tested it. A bypass then counts no lane or lid there, even if she has left and come back.
+- **They take the box that she's at to be open if it has a result,** however long ago she tested it. A bypass then counts no lane or lid there, even if she has left and come back, though it still names the lane.
 - New job, Undo, Redo and another tab's save each replace the whole job, so the rules about edits don't cover them.
 - The expected time is an average by the spans' weights, which are rules of thumb. Walks are worked out in whole seconds, and the three walking speeds are only tested.
 - A proof says nothing about code that panics or never finishes.

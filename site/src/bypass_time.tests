@@ -18,7 +18,7 @@ test "a bypass takes a test and a walk less once it's proven, and has no time if
 
   // That's 45 seconds each way, two splices and a test. Box 9 is in a lane, but it's open.
   expect bypass_time(tab) == "About 28 min if the spare passes."
-  expect obstacles(tab) == "There's no lane to close or lid to free."
+  expect obstacles(tab) == still_closed
   record_spare(tab, "Good")
   expect bypass_time(tab) == "About 21 min."
   set_minutes(tab, "Minutes to splice a spare at one end", 3)
@@ -29,7 +29,7 @@ test "a bypass takes a test and a walk less once it's proven, and has no time if
   expect bypass_time(tab) == "" and obstacles(tab) == ""
 }
 
-test "each end's lid or lane is named and counted, unless she's at that box and has tested it" {
+test "each end's lid or lane is counted, unless she's at that box and has tested it" {
   tab = open_tab("/")
   start_job(tab, 2)
   tab.click("Describe the cable")
@@ -40,7 +40,8 @@ test "each end's lid or lane is named and counted, unless she's at that box and 
   tab.click("Find the break")
   record(tab, "continuous", "open")
   record(tab, "open", "continuous")
-  expect obstacles(tab) == "There's a lid to free at box 1."
+  expect obstacles(tab)
+    == "There's a lid to free at box 1. Box 2 is in a lane, and this time assumes that it's still closed."
   expect bypass_time(tab) == "About 37 min if the spare passes."
 
   tab.type("You are at", "Box 1")

@@ -48,6 +48,7 @@ test "a spare that passes gives a bypass in place of a closure, and the request 
     Test next: Box 9 · Depot driveway
     Bypass: Yes. Orange tested good between box 8 and box 10.
     About 22 min.
+    There's no lane to close or lid to free.
     The faulty span hasn't been found.
     - Box 8 · New hydrant: Continuous to the cabinet, open to the button
     - Box 10 · Creek culvert: Open to the cabinet, continuous to the button

@@ -26,6 +26,7 @@ fn bypass(job: Job) -> List<Text?> {
     words.warning_before_bypass(job, repair),
     "Bypass: {words.verdict(job, repair)}",
     words.bypass_time(repair),
+    if repair.seconds is none { none } else { words.obstacles(job, repair.ends) },
     words.caveat(repair),
   ]
 }

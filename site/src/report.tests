@@ -17,6 +17,7 @@ test "the report of a finished job has the fault, the bypass and every test" {
     Box 7 · Bakery → Box 8 · New hydrant, 60 m of cable.
     Bypass: Yes. Orange tested good between box 7 and box 8.
     About 21 min.
+    There's no lane to close or lid to free.
     - Box 8 · New hydrant: Open to the cabinet, continuous to the button
     - Box 7 · Bakery: Continuous to the cabinet, open to the button
     - Spare Orange: Good between box 7 and box 8
@@ -34,6 +35,7 @@ test "the report of an unfinished job says where to go on" {
     Test next: Box 11 · Park gate
     Bypass: Not known yet. Test Orange between box 8 and the button.
     About 33 min if the spare passes.
+    There's no lane to close or lid to free.
     - Box 8 · New hydrant: Continuous to the cabinet, open to the button
     - Box 10 · Creek culvert: Unreachable
     """
@@ -69,6 +71,7 @@ test "a job that's finished with no box to test has a report too" {
     Cabinet → Button, 80 m of cable.
     Bypass: Yes. Core 7 tested good between the cabinet and the button.
     About 21 min.
+    There's no lane to close or lid to free.
     - Spare Core 7: Good between the cabinet and the button
     - Box 1: Unreachable
     """
