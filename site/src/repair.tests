@@ -106,3 +106,26 @@ test "both reasons are given if the ends pass an unreachable box and then a slow
     "These wider ends are quicker than a bypass between box 6 and box 9, the nearest places that can be reached.",
   ]
 }
+
+// Each sentence on the page that has her repair the cable.
+fn repairs(tab: BrowserTab) -> List<Text> {
+  tab.texts(css("main p")).filter(it => it.lower_ascii().contains("repair or replace"))
+}
+
+test "the repair is of the faulty span alone, and waits for an end that can't be reached" {
+  tab = found()
+  for wire in ["Orange", "Blue"] { record_spare_over(tab, wire, "8", "9", "Failed") }
+  expect repairs(tab) == ["Repair or replace the cable from box 8 to box 9."]
+  tab.click("No lane closures today")
+  expect verdict(tab) == "No. Every spare has failed between box 8 and box 10."
+  expect repairs(tab)
+    == ["Repair or replace the cable from box 8 to box 9, once box 9 can be reached."]
+  toggle_unreachable(tab, 8)
+  expect verdict(tab) == "No. Every spare has failed between box 7 and box 10."
+  expect repairs(tab)
+    == ["Repair or replace the cable from box 8 to box 9, once box 8 and box 9 can be reached."]
+  for wire in ["Orange", "Blue"] { tab.click("Remove: {wire}") }
+  expect repairs(tab) == [
+    "List the cable's spare wires. If it has none, repair or replace the cable from box 8 to box 9, once box 8 and box 9 can be reached.",
+  ]
+}
