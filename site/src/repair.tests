@@ -1,4 +1,5 @@
 import test_tabs { BrowserTab, css, open_tab }
+import ./small_jobs { show, suspecting, test_spare }
 import ./steps {
   advice, bypass_time, find_by_the_lane, obstacles, record_spare_over, set_minutes,
   toggle_unreachable, verdict,
@@ -128,4 +129,49 @@ test "the repair is of the faulty span alone, and waits for an end that can't be
   expect repairs(tab) == [
     "List the cable's spare wires. If it has none, repair or replace the cable from box 8 to box 9, once box 8 and box 9 can be reached.",
   ]
+}
+
+test "a repair names just the spans that no result has cleared, whichever boxes are out of reach" {
+  set_time_limit(120s)
+  (has_spares, is_by_lanes) = (each(false, true), each(false, true))
+  names = ["the cabinet", "box 1", "box 2", "box 3", "the button"]
+  tab = open_tab("/")
+  for (from, to) in [(0, 1), (1, 2), (3, 4), (0, 2), (1, 3), (1, 4), (0, 4)] {
+    for pattern in 0..8 {
+      lost = [1, 2, 3].filter(box => (pattern >> (box - 1)) % 2 == 1)
+      var job = suspecting(from, to)
+      for wire in ["Red", "Blue"] { test_spare(edit job, wire, from, to, false) }
+      if not has_spares { job.set_spares([]) }
+      job.set_no_closures(is_by_lanes)
+      for box in lost {
+        if is_by_lanes {
+          job.change_box(box, it => it.access = :in_lane)
+        } else {
+          job.set_unreachable(box, true)
+        }
+      }
+
+      show(tab, job)
+      if lost.count(box => from < box < to) < to - from - 1 {
+        expect advice(tab).starts_with("Box") and repairs(tab) == []
+        continue
+      }
+
+      wait = match (lost.has(from), lost.has(to)) {
+        (false, false) => ""
+        (true, false) => ", once box {from} can be reached"
+        (false, true) => ", once box {to} can be reached"
+        (true, true) => ", once box {from} and box {to} can be reached"
+      }
+
+      start = if has_spares {
+        "Repair"
+      } else {
+        "List the cable's spare wires. If it has none, repair"
+      }
+
+      expect repairs(tab)
+        == ["{start} or replace the cable from {names[from]} to {names[to]}{wait}."]
+    }
+  }
 }
