@@ -43,6 +43,8 @@ The page plans a bypass at every stage, unless one break can't explain the resul
 
 **Once any spare has a good test on record,** the cable may have been reconnected. So whenever a test is asked for, at a box or of a spare, the page and the report each warn her once, ahead of the request, to disconnect it and prove it dead. That holds even if the good test is doubted, or its spare is no longer listed. The warning goes if that test does, as when a box at one of its ends is removed. It isn't given under a conflict, where no test is requested.
 
+**If she's told to repair or replace the cable,** that's for just the suspect spans, though the verdict may name a wider gap. If an end of them is unreachable, the repair waits until it can be reached.
+
 ## A day with no lane closures
 
 While **No lane closures today** is ticked, every box in a traffic lane counts as unreachable: for the search, the bypass, the forms, the drawing and the report. That includes the box that she's at, whatever a closure's minutes are, and it follows a change of access at once. The page says how many boxes it leaves out, and the report ends by saying that it's ticked.
@@ -92,6 +94,8 @@ A span is *suspect* until a result clears it. The *gap* runs between the nearest
 ## What's only tested
 
 - The page itself: that the forms record what was entered, that a number is read as it's written or refused with its range, and that the words, table, drawing and report show what the rules worked out, with their rounding. That includes when **Bypass it now?** is open, and that it says nothing of repairing the cable.
+- That the form for a spare's test keeps or clears her choices as it should, and that the field for spares lists just what she typed.
+- That the warning about a reconnected cable comes once, ahead of the request, and that a repair names just the suspect spans. Both are read back from the page for many kinds of three-box job.
 - That the forms, the drawing and the report leave out the boxes in lanes on a day with no closures, the count of those boxes, the caution under a conflict, that a job starts unticked, and the read-back of a spare's test.
 - That a moved box lands where it's dropped, that changes to boxes, spans and timings take effect, that a spare is listed only once and goes when it's taken off, and that a box's id isn't used again.
 - Saving, Undo, the keyboard, fitting a phone, and two tabs at once, even if one missed the other's change or new job. Killing the browser is only imitated in the tests, and was tried by hand.

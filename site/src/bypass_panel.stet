@@ -106,10 +106,10 @@ view Verdict(job: Job, repair: Repair) {
         :list_spares if repair.is_searching => "List the cable's spare wires."
         :list_spares => {
           "List the cable's spare wires. "
-          "If it has none, repair or replace the cable from {from} to {to}."
+          "If it has none, repair or replace the cable {words.repair_extent(job.cable, repair.fault)}."
         }
         :find_span_first => "A shorter bypass may yet work."
-        :impossible => "Repair or replace the cable from {from} to {to}."
+        :impossible => "Repair or replace the cable {words.repair_extent(job.cable, repair.fault)}."
       }
     </p>
   </div>
