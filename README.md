@@ -77,7 +77,7 @@ A span is *suspect* until a result clears it. The *gap* runs between the nearest
 | **The sentences on a bypass's lanes and lids name each end that's in a lane,** wherever she stands. That the page and the report show them is only tested. | `words` |
 | **The verdict is "No" exactly when the search has ended, spares are listed, and every one has failed inside the gap.** | `repair`, `words` |
 | **Recording a spare's test never clears a span, or changes which box is requested.** | `job_edits` |
-| **A spare that's added is listed until it's taken off,** and no other wire is listed with it. Retyping its name in another case never makes a second wire of it. | `job`, `job_edits` |
+| **A spare that's added is listed until it's taken off,** and no wire is listed that wasn't added. Retyping a name in another case never makes a second wire of it. | `job`, `job_edits` |
 | **Removing a box never changes the length of cable between two places that remain, and never loses a hazard.** Its two spans become one, with their lengths added and each hazard that either had. It's refused exactly when that length would pass 99,999, and then nothing changes. | `span`, `cable`, `job_edits` |
 | **Recording a result or editing the cable keeps the other results.** A result goes only if it or its box is removed, and removing a box never forgets that a spare failed. Only moving a box changes the boxes' order. She's moved only by recording a result, saying where she is, or removing the box that she's at. | `job`, `job_edits` |
 
@@ -130,7 +130,7 @@ A span is *suspect* until a result clears it. The *gap* runs between the nearest
 
 ## The code
 
-The rules are in the files above, with `stretch`, `survey` and `least_cost`. `quantity` reads the numbers that she types, `session` holds the saved job, `spare_entry` holds the spare's test that she's entering, `words` and `report` put it into sentences, and `app` is the top of the views.
+The rules are in the files above, with `stretch`, `survey` and `least_cost`. `quantity` reads the numbers that she types, `session` holds the saved job, `words` and `report` put it into sentences, `spare_entry` holds the spare's test that she's entering, and `app` is the top of the views.
 
 The page uses Stet's look, data table, sortable list, tabs, dialogs, menus, toasts, tooltips, MultiSelect, icons and undo. It leaves out two parts that might have fitted:
 

@@ -135,7 +135,7 @@ pub fn obstacles(job: Job, ends: Stretch) -> Text {
   }
 
   sentences = [ends.from, ends.to].filter_map(end => match job.access_for_splice(end) {
-    // She's at that box, but the page can't know whether its lane has been opened since her test.
+    // She's at that box and has tested it, but that may have been yesterday.
     :sidewalk if job.cable.box_at(end)?.access == :in_lane =>
       some("Box {end} is in a lane, and this time assumes that it's still closed.")
     :sidewalk => none
