@@ -3,7 +3,8 @@ import random
 import test_tabs { BrowserTab, css, open_tab }
 import ./job { Job }
 import ./steps {
-  advice, chances, find_the_break, lengths, notices, record, record_at, record_spare, verdict,
+  advice, chances, find_the_break, lengths, move_box, notices, record, record_at, record_spare,
+  verdict,
 }
 
 with test_tabs
@@ -148,11 +149,17 @@ test "a box that's added can be tested" {
 test "a box that's moved into the faulty span is tested next" {
   tab = open_tab("/")
   find_the_break(tab)
-  tab.click("Describe the cable")
-  tab.focus(css("li:has([aria-label='Landmark of box 9']) > button"))
-  for key in ["space", "up", "space"] { tab.press(key) }
-  tab.click("Find the break")
+  move_box(tab, 9, "up", 1)
   expect advice(tab) == "Box 8 · Depot driveway"
+}
+
+test "a box that was missed brings its own span into the faulty one" {
+  tab = open_tab("/")
+  find_the_break(tab)
+  for label in ["Describe the cable", "Add a box"] { tab.click(label) }
+  move_box(tab, 13, "up", 5)
+  expect lengths(tab)[7..9] == [30, 60] and chances(tab) == "- - - - - - - 8% 92% - - - - -"
+  expect advice(tab) == "Box 8"
 }
 
 test "a bypass is withdrawn when a box at its end becomes unreachable" {

@@ -1,7 +1,7 @@
 import test_tabs { BrowserTab, css, open_tab }
 import ./steps {
-  entered, find_the_break, narrow, record, record_at, record_spare, remove_box, set_minutes, skip,
-  start_job, toggle_unreachable, verdict,
+  bypass_time, entered, find_the_break, narrow, record, record_at, record_spare, record_spare_over,
+  remove_box, set_minutes, skip, start_job, toggle_unreachable, verdict,
 }
 
 with test_tabs
@@ -56,6 +56,16 @@ test "a good test that misses the gap gives no bypass, and one over the whole ca
   tab.type("Tested to", "Cabinet")
   record_spare(tab, "Good")
   expect verdict(tab) == "Yes. Blue tested good between box 7 and box 8."
+}
+
+test "a contradiction that takes three tests to show doesn't cast doubt on a spare" {
+  tab = open_tab("/")
+  find_the_break(tab)
+  record_spare_over(tab, "Orange", "6", "9", "Failed")
+  record_spare_over(tab, "Orange", "5", "8", "Good")
+  record_spare_over(tab, "Orange", "7", "10", "Good")
+  expect verdict(tab) == "Yes. Orange tested good between box 7 and box 8."
+  expect bypass_time(tab) == "About 21 min."
 }
 
 test "a spare's test needs two different places that can be reached" {

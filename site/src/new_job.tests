@@ -1,5 +1,5 @@
 import test_tabs { css, open_tab }
-import ./steps { advice, chances, record, skip, start_job, verdict }
+import ./steps { advice, chances, record, set_minutes, skip, start_job, verdict }
 
 with test_tabs
 
@@ -18,6 +18,18 @@ test "a new job has only what was asked for, and Undo brings the old one back" {
   expect tab.texts(css(".length")) == List.filled(4, "120 ft")
   tab.click("Undo")
   expect chances(tab) == "- - - - - - - - 6% 21% 63% 8% 1%"
+}
+
+test "the example has its own minutes, and Undo brings hers back only until a reload" {
+  (tab, field) = (open_tab("/"), "Minutes to test at a box")
+  set_minutes(tab, field, 9)
+  for label in ["New job", "Use the example"] { tab.click(label) }
+  expect tab.value(field) == "6"
+  tab.click("Undo")
+  expect tab.value(field) == "9"
+  tab.click("Redo")
+  tab.reload()
+  expect tab.is_disabled("Undo")
 }
 
 test "a count that can't be used, or a cancel, leaves the job alone" {

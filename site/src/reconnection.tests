@@ -3,7 +3,8 @@ import test_tabs { BrowserTab, css, open_tab }
 import ./job { BoxResult }
 import ./small_jobs { show, suspecting, test_spare }
 import ./steps {
-  advice, find_by_the_lane, narrow, record_spare, record_spare_over, report, verdict,
+  advice, badges, find_by_the_lane, find_the_break, move_box, narrow, record_spare_over, remove_box,
+  report, verdict,
 }
 
 with test_tabs
@@ -38,6 +39,44 @@ test "so does a spare's test that's asked for after another has tested good" {
   expect warnings(tab) == [0, 0]
   tab.click("No lane closures today")
   expect verdict(tab) == "Not known yet. Test Orange between box 8 and box 10."
+  expect warnings(tab) == [1, 1]
+}
+
+test "a good test brings the warning even if the spare had failed between the same ends" {
+  tab = open_tab("/")
+  find_the_break(tab)
+  for outcome in ["Failed", "Good"] { record_spare_over(tab, "Orange", "7", "8", outcome) }
+  expect badges(tab) == ["Orange: failed", "Blue: not proven"]
+  expect verdict(tab) == "Not known yet. Test Blue between box 7 and box 8."
+  expect warnings(tab) == [1, 1]
+  record_spare_over(tab, "Blue", "7", "8", "Failed")
+  expect verdict(tab) == "No. Every spare has failed between box 7 and box 8."
+  expect warnings(tab) == [0, 0]
+  tab.click("Remove spare test 1")
+  expect verdict(tab) == "Yes. Orange tested good between box 7 and box 8."
+}
+
+test "moving a box stretches a good test, and the search goes on with the warning" {
+  tab = open_tab("/")
+  find_the_break(tab)
+  record_spare_over(tab, "Orange", "7", "8", "Good")
+  move_box(tab, 8, "down", 3)
+  expect advice(tab).starts_with("Box ") and warnings(tab) == [1, 1]
+  expect verdict(tab) == "Yes. Orange tested good between box 7 and box 11."
+  tab.click("Undo")
+  expect verdict(tab) == "Yes. Orange tested good between box 7 and box 8."
+}
+
+test "the warning goes with the last good test, as when a box at its end is removed" {
+  tab = open_tab("/")
+  narrow(tab)
+  record_spare_over(tab, "Orange", "7", "11", "Good")
+  expect warnings(tab) == [1, 1]
+  remove_box(tab, 11)
+  tab.click("Find the break")
+  expect advice(tab) == "Box 9 · Depot driveway" and warnings(tab) == [0, 0]
+  expect verdict(tab) == "Not known yet. Test Orange between box 8 and box 10."
+  tab.click("Undo")
   expect warnings(tab) == [1, 1]
 }
 

@@ -1,6 +1,9 @@
 // The expected times here come from a separate calculation, made with probabilities.
 import test_tabs { css, open_tab }
-import ./steps { advice, chances, find_the_break, record, record_spare, skip, start_job }
+import ./steps {
+  advice, bypass_time, chances, find_the_break, record, record_at, record_spare, skip, start_job,
+  verdict,
+}
 
 with test_tabs
 
@@ -98,6 +101,16 @@ test "a break in the last span comes with a warning about that end's strap" {
   expect advice(tab) == "The break is between box 12 and the button"
   expect tab.texts(css(".fault .alert"))
     == ["Check the ground strap at the button. A loose one reads just like this break."]
+}
+
+test "so does a break in the first span, whose bypass starts at the cabinet" {
+  tab = open_tab("/")
+  record_at(tab, "Box 1 · Cabinet apron", "open", "continuous")
+  expect advice(tab) == "The break is between the cabinet and box 1"
+  expect tab.texts(css(".fault .alert"))
+    == ["Check the ground strap at the cabinet. A loose one reads just like this break."]
+  expect verdict(tab) == "Not known yet. Test Orange between the cabinet and box 1."
+  expect bypass_time(tab) == "About 26 min if the spare passes."
 }
 
 test "the same reading both ways is reported, and no box is requested" {

@@ -55,6 +55,8 @@ pub fn bypass_time(tab: BrowserTab) -> Text { tab.texts(css(".verdict .time")).j
 
 pub fn obstacles(tab: BrowserTab) -> Text { tab.texts(css(".verdict .obstacles")).join("") }
 
+pub fn badges(tab: BrowserTab) -> List<Text> { tab.texts(css(".conditions .badge")) }
+
 pub fn report(tab: BrowserTab) -> Text {
   tab.click("Copy a report")
   tab.copied() else panic("nothing was copied")
@@ -87,6 +89,16 @@ pub fn toggle_unreachable(tab: BrowserTab, number: Int) {
 pub fn remove_box(tab: BrowserTab, number: Int) {
   tab.click("Describe the cable")
   tab.click("Remove box {number}")
+}
+
+// Moves the box by the keyboard, "up" or "down" the list.
+pub fn move_box(tab: BrowserTab, number: Int, direction: Str, places: Size) {
+  tab.click("Describe the cable")
+  tab.focus(css("li:has([aria-label='Landmark of box {number}']) > button"))
+  tab.press("space")
+  for _ in 0..places { tab.press(direction) }
+  tab.press("space")
+  tab.click("Find the break")
 }
 
 pub fn advice(tab: BrowserTab) -> Text { tab.texts(css("#advice")).join("") }

@@ -112,6 +112,13 @@ test "a lone result that's the same both ways puts every span in doubt" {
   expect is_all_in_doubt(tab) and tab.texts(css(".flag")) == ["?"]
 }
 
+test "a result that's open both ways leaves cleared the spans that another one cleared" {
+  tab = open_tab("/")
+  record(tab, "continuous", "open")
+  record_at(tab, "Box 5 · Mill St corner", "open", "open")
+  expect chances(tab) == "- - - - - - - - ? ? ? ? ?" and tab.count(css(".span.cleared")) == 8
+}
+
 type BoxNumber = Int where 1 <= it <= 3
 type Readings = List<(BoxNumber, Continuity, Continuity)> where it.size <= 3
 
