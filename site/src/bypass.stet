@@ -4,16 +4,11 @@ import ./survey { Survey }
 
 pub data SpareTest { wire: Text, over: Stretch, is_good: Bool }
 
-// What's known of one spare across the gap.
+// What's known of one spare between two ends.
 pub type Condition = good | failed | unproven
 
-pub type Bypass =
-  | use_spare(wire: Text)
-  | test_spare(wire: Text)
-  | list_spares
-  // Every spare has failed, but the search isn't over, so a shorter bypass may yet work.
-  | find_span_first
-  | impossible
+// A spare that isn't ruled out between two ends.
+pub data Choice { wire: Text, is_proven: Bool }
 
 // A splice can be made at either end of the cable, and in any box that can be reached.
 pub fn can_splice(survey: Survey, point: Size) -> Bool {
@@ -34,17 +29,17 @@ pub fn gap_around(survey: Survey, fault: Stretch) -> Stretch {
   gap
 }
 
-// It takes one good test over the whole gap. Two that meet don't add up, since neither of them
+// It takes one good test that covers both ends. Two that meet don't add up, since neither of them
 // passed through the splice between. A good test isn't trusted if the wire also failed inside it.
-pub fn condition(wire: Str, gap: Stretch, tests: [SpareTest]) -> Condition {
-  claim (result == :failed) == failed_inside(wire, gap, tests)
-  claim (result == :good) == is_trusted(wire, gap, tests)
+pub fn condition(wire: Str, ends: Stretch, tests: [SpareTest]) -> Condition {
+  claim (result == :failed) == failed_inside(wire, ends, tests)
+  claim (result == :good) == is_trusted(wire, ends, tests)
 
-  if has_failed_within(wire, gap, tests) { return :failed }
+  if has_failed_within(wire, ends, tests) { return :failed }
   is_proven = tests.any(
     it => it.wire == wire
       and it.is_good
-      and it.over.covers(gap)
+      and it.over.covers(ends)
       and not has_failed_within(wire, it.over, tests)
   )
   if is_proven { :good } else { :unproven }
@@ -54,74 +49,59 @@ fn has_failed_within(wire: Str, within: Stretch, tests: [SpareTest]) -> Bool {
   tests.any(it => it.wire == wire and not it.is_good and within.covers(it.over))
 }
 
-pub fn choose(spares: [Text], gap: Stretch, tests: [SpareTest]) -> Bypass {
-  claim if result is :use_spare(wire) { spares.has(wire) and passed_over(wire, gap, tests) }
-
-  // The harm would be to splice into a wire that has ever been seen to fail in the gap.
-  claim if result is :use_spare(wire) { not failed_inside(wire, gap, tests) }
-
-  // A spare that passed over the gap, and has never failed, isn't overlooked.
-  claim every passed in tests {
-    has_never_failed = every it in tests { it.wire != passed.wire or it.is_good }
-    if spares.has(passed.wire) and passed.over.covers(gap) and has_never_failed {
-      result is :use_spare(_)
-    }
+// The best spare between these ends, or none if no listed spare is left to try.
+pub fn choose(spares: [Text], ends: Stretch, tests: [SpareTest]) -> Choice? {
+  claim (result is none) == (every wire in spares { failed_inside(wire, ends, tests) })
+  claim if result is some(it) {
+    spares.has(it.wire) and not failed_inside(it.wire, ends, tests)
   }
 
-  claim (result is :use_spare(_)) == (any wire in spares { is_trusted(wire, gap, tests) })
-  claim if result is :use_spare(wire) { is_trusted(wire, gap, tests) }
-  claim if result is :test_spare(wire) { spares.has(wire) and not failed_inside(wire, gap, tests) }
+  claim if result is some(it) { it.is_proven == is_trusted(it.wire, ends, tests) }
+  claim (result?.is_proven else false) == (any wire in spares { is_trusted(wire, ends, tests) })
 
   // Of the spares that are equally good, it's the one that's listed first.
-  claim every index, other in spares {
-    match result {
-      :use_spare(wire) => not is_trusted(other, gap, tests) or position(wire, spares) <= index
-      :test_spare(wire) => failed_inside(other, gap, tests) or position(wire, spares) <= index
-      else => true
+  claim if result is some(it) {
+    every index, other in spares {
+      is_as_good = if it.is_proven {
+        is_trusted(other, ends, tests)
+      } else {
+        not failed_inside(other, ends, tests)
+      }
+
+      if is_as_good { position(it.wire, spares) <= index }
     }
   }
 
-  claim (result is :list_spares) == spares.is_empty()
-  claim result is not :find_span_first
-  claim (result is :impossible) == have_all_failed(spares, gap, tests)
-
-  if spares.is_empty() { return :list_spares }
   for wire in spares {
-    if condition(wire, gap, tests) == :good { return :use_spare(wire) }
+    if condition(wire, ends, tests) == :good { return Choice { wire, is_proven: true } }
   }
 
   for wire in spares {
-    if condition(wire, gap, tests) == :unproven { return :test_spare(wire) }
+    if condition(wire, ends, tests) == :unproven { return Choice { wire, is_proven: false } }
   }
 
-  :impossible
+  none
 }
 
 pub spec fn position(wire: Str, spares: [Text]) -> Int { spares.find(wire) else spares.size }
 
-spec fn passed_over(wire: Str, gap: Stretch, tests: [SpareTest]) -> Bool {
+pub spec fn failed_inside(wire: Str, ends: Stretch, tests: [SpareTest]) -> Bool {
   any it in tests {
-    it.wire == wire and it.is_good and every span in gap.from..gap.to { it.over.has_span(span) }
+    it.wire == wire and not it.is_good and ends.from <= it.over.from and it.over.to <= ends.to
   }
 }
 
-pub spec fn failed_inside(wire: Str, gap: Stretch, tests: [SpareTest]) -> Bool {
-  any it in tests {
-    it.wire == wire and not it.is_good and gap.from <= it.over.from and it.over.to <= gap.to
-  }
+pub spec fn have_all_failed(spares: [Text], ends: Stretch, tests: [SpareTest]) -> Bool {
+  not spares.is_empty() and every wire in spares { failed_inside(wire, ends, tests) }
 }
 
-pub spec fn have_all_failed(spares: [Text], gap: Stretch, tests: [SpareTest]) -> Bool {
-  not spares.is_empty() and every wire in spares { failed_inside(wire, gap, tests) }
-}
-
-// Whether the wire passed a test over the whole gap, and has no failure inside that test's ends.
-pub spec fn is_trusted(wire: Str, gap: Stretch, tests: [SpareTest]) -> Bool {
+// Whether the wire passed a test that covers both ends, and has no failure inside that test's ends.
+pub spec fn is_trusted(wire: Str, ends: Stretch, tests: [SpareTest]) -> Bool {
   any it in tests {
     it.wire == wire
       and it.is_good
-      and it.over.from <= gap.from
-      and gap.to <= it.over.to
+      and it.over.from <= ends.from
+      and ends.to <= it.over.to
       and not failed_inside(wire, it.over, tests)
   }
 }

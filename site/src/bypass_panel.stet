@@ -15,11 +15,7 @@ pub view BypassPanel(job: Job, repair: Repair, requested: RoadBox?) {
       slow_box_id = if box.access == :sidewalk { none } else { some(box.id) }
 
       // The key opens it again for each box that's slow to get at, though she shut it for the last.
-      <details
-        class="early"
-        key={slow_box_id}
-        open={slow_box_id is not none or repair.bypass is :use_spare(_)}
-      >
+      <details class="early" key={slow_box_id} open={slow_box_id is not none or repair.is_proven()}>
         <summary id="bypass">"Bypass it now?"</summary>
         <Proposal job={job} repair={repair}/>
       </details>
@@ -31,8 +27,8 @@ pub view BypassPanel(job: Job, repair: Repair, requested: RoadBox?) {
 }
 
 view Proposal(job: Job, repair: Repair) {
-  live suggested: Text? = match repair.bypass {
-    :test_spare(wire) | :use_spare(wire) => wire
+  live suggested: Text? = match repair.verdict {
+    :proposed(offer) => offer.wire
     :find_span_first => job.spares[0]
     :list_spares | :impossible => none
   }
@@ -44,17 +40,17 @@ view Proposal(job: Job, repair: Repair) {
     if words.warning_before_bypass(job, repair) is some(warning) {
       <p class="alert warning" role="alert">{warning}</p>
     }
-    <Verdict job={job} repair={repair}/>
+    <VerdictCard job={job} repair={repair}/>
     <WhyWider job={job} repair={repair}/>
     <div class="row conditions">
       for wire in job.spares {
-        <ConditionBadge wire={wire} found={condition(wire, repair.ends, job.spare_tests())}/>
+        <ConditionBadge wire={wire} found={condition(wire, repair.ends(), job.spare_tests())}/>
       }
     </div>
     if @suggested is some(wire) {
-      <details open={repair.bypass is :test_spare(_)}>
+      <details open={repair.needs_spare_test()}>
         <summary>"Record a spare's test"</summary>
-        <SpareForm job={job} suggested={wire} ends={repair.ends} gap={repair.gap}/>
+        <SpareForm job={job} suggested={wire} ends={repair.ends()} gap={repair.gap}/>
       </details>
     }
     <SparesField spares={job.spares}/>
@@ -65,11 +61,11 @@ view WhyWider(job: Job, repair: Repair) {
   if repair.gap != repair.fault {
     if not repair.is_searching {
       <p>"The gap is wider than the fault, because a box beside it is unreachable."</p>
-    } else if repair.seconds is not none {
+    } else if repair.verdict is :proposed(_) {
       <p>"The gap is wider than the suspect spans, because a box beside them is unreachable."</p>
     }
   }
-  if repair.ends != repair.gap {
+  if repair.ends() != repair.gap {
     <p>
       "These wider ends are quicker than a bypass {words.between(job.cable, repair.gap)}, "
       "the nearest places that can be reached."
@@ -77,29 +73,29 @@ view WhyWider(job: Job, repair: Repair) {
   }
 }
 
-view Verdict(job: Job, repair: Repair) {
-  (from, to) = (words.place(job.cable, repair.ends.from), words.place(job.cable, repair.ends.to))
+view VerdictCard(job: Job, repair: Repair) {
+  (from, to) =
+    (words.place(job.cable, repair.ends().from), words.place(job.cable, repair.ends().to))
 
   <div
     class="verdict"
-    class.yes={repair.bypass is :use_spare(_)}
-    class.no={repair.bypass is :impossible}
+    class.yes={repair.is_proven()}
+    class.no={repair.verdict is :impossible}
     role="status"
   >
     <strong>{words.verdict(job, repair)}</strong>
-    if words.bypass_time(repair) is some(time) {
+    if repair.verdict is :proposed(offer) {
       <p>
-        <span class="time">{time}</span>" "
-        <span class="obstacles">{words.obstacles(job, repair.ends)}</span>
+        <span class="time">{words.bypass_time(offer)}</span>" "
+        <span class="obstacles">{words.obstacles(job, offer.ends)}</span>
       </p>
     }
     if words.caveat(repair) is some(caveat) { <p>{caveat}</p> }
     <p>
-      match repair.bypass {
-        :use_spare(
-          _
-        ) => "Splice it in at {from} and at {to}. Leave the broken length disconnected, take off the straps, reconnect the cable, and try the button."
-        :test_spare(_) => {
+      match repair.verdict {
+        :proposed(offer)
+          if offer.is_proven => "Splice it in at {from} and at {to}. Leave the broken length disconnected, take off the straps, reconnect the cable, and try the button."
+        :proposed(_) => {
           "Strap it to ground at one end, and meter it from the other. "
           "It's good if it reads continuous, and then open once the strap is off."
         }

@@ -3,7 +3,7 @@
 import json { Json }
 import unicode
 import extra/sortable/moves { Move }
-import ./bypass { Bypass, SpareTest, failed_inside, have_all_failed, is_trusted, position }
+import ./bypass { Choice, SpareTest, failed_inside, have_all_failed, is_trusted, position }
 import ./cable { Access, Cable, Place, RoadBox, Timings }
 import ./planner { Candidate }
 import ./readings { Continuity, Reading, clears, explains, was_measured }

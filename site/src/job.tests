@@ -46,15 +46,14 @@ test "a spare's failure still counts once a box at its end is unreachable" {
   job.record_spare(SpareResult { wire: "Blue", from: :cabinet, to: :button, is_good: true })
   job.record_spare(SpareResult { wire: "Blue", from: :box(7), to: :box(8), is_good: false })
   job.set_unreachable(each(7, 8), true)
-  expect job.repair(fault).bypass == :impossible
+  expect job.repair(fault).verdict == :impossible
 }
 
 test "a spare can be tested from either end" {
   var job = broken_between_7_and_8()
   job.record_spare(SpareResult { wire: "Blue", from: :box(8), to: :box(7), is_good: true })
-  repair = job.repair(fault)
-  expect (repair.gap, repair.ends, repair.bypass) == (fault, fault, :use_spare("Blue"))
-  expect repair.seconds == 60 + 20 * 60
+  offer = Offer { wire: "Blue", is_proven: true, ends: fault, seconds: 60 + 20 * 60 }
+  expect job.repair(fault).gap == fault and job.repair(fault).verdict == :proposed(offer)
 }
 
 test "losing a box at the gap's end widens the gap, and the old test no longer covers it" {
@@ -66,9 +65,12 @@ test "losing a box at the gap's end widens the gap, and the old test no longer c
     fault,
     is_searching: false,
     gap: Stretch { from: 7, to: 9 },
-    ends: Stretch { from: 7, to: 10 },
-    bypass: :test_spare("Orange"),
-    seconds: 2 * 155 + 26 * 60,
+    verdict: :proposed(Offer {
+      wire: "Orange",
+      is_proven: false,
+      ends: Stretch { from: 7, to: 10 },
+      seconds: 2 * 155 + 26 * 60,
+    }),
   }
 }
 
@@ -78,16 +80,16 @@ test "a spare that's taken off the list and typed again keeps its failure" {
   job.set_spares([])
   job.set_spares([" blue ", "BLUE", " "])
   expect job.spares == ["Blue"]
-  expect job.repair(fault).bypass == :impossible
+  expect job.repair(fault).verdict == :impossible
 }
 
 test "a good spare gives a bypass only while it's listed" {
   var job = broken_between_7_and_8()
   job.record_spare(SpareResult { wire: "Blue", from: :box(7), to: :box(8), is_good: true })
   job.set_spares(["Orange"])
-  expect job.repair(fault).bypass == :test_spare("Orange")
+  expect job.repair(fault).verdict is :proposed(Offer { wire: "Orange", is_proven: false, .. })
   job.set_spares(["Orange", "Blue"])
-  expect job.repair(fault).bypass == :use_spare("Blue")
+  expect job.repair(fault).verdict is :proposed(Offer { wire: "Blue", is_proven: true, .. })
 }
 
 test "removing a box moves a failure's end outward, and drops a good test that ended there" {

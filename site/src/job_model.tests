@@ -3,7 +3,7 @@
 import json
 import extra/sortable/moves { Move }
 import ./cable { Access, Place, Timings }
-import ./job { BoxResult, Job, SpareResult }
+import ./job { BoxResult, Job, Offer, SpareResult }
 import ./readings { Continuity }
 import ./span { Hazard, Length, Span, TooLong }
 import ./stretch { Stretch }
@@ -284,16 +284,15 @@ fn compare_repair(job: Job, book: Notebook, fault: Stretch, is_searching: Bool) 
   expect repair.fault == fault and repair.is_searching == is_searching
   expect repair.gap == Stretch { from, to }
   if book.bypasses(fault).sorted().first() is some(best) {
-    wire = book.spares[best.spare]
-    expect repair.bypass == if best.is_unproven { :test_spare(wire) } else { :use_spare(wire) }
-    expect repair.ends == Stretch { from: best.from, to: best.to }
-      and repair.seconds == best.seconds
+    (wire, ends) = (book.spares[best.spare], Stretch { from: best.from, to: best.to })
+    offer = Offer { wire, is_proven: not best.is_unproven, ends, seconds: best.seconds }
+    expect repair.verdict == :proposed(offer) and repair.ends() == ends
     return
   }
 
-  expect repair.ends == repair.gap and repair.seconds is none
+  expect repair.ends() == repair.gap
   expect book.spares.all(wire => book.has_failed(wire, from, to))
-  expect repair.bypass
+  expect repair.verdict
     == if book.spares.is_empty() {
       :list_spares
     } else if is_searching {

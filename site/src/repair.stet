@@ -1,20 +1,36 @@
 // Which bypass is proposed, of all that take in the suspect spans.
 part of job
 
+// A spare, the two ends to splice it in at, and how long that takes.
+pub data Offer { wire: Text, is_proven: Bool, ends: Stretch, seconds: Int }
+
+// Whether a spare can bypass the fault. Only `Job.repair` decides this.
+pub type Verdict =
+  | proposed(Offer)
+  | list_spares
+  // Every spare has failed, but the search isn't over, so a shorter bypass may yet work.
+  | find_span_first
+  | impossible
+
 pub data Repair {
   // This is all the spans that are still suspect.
   fault: Stretch,
   is_searching: Bool,
   // The gap runs between the nearest places round the fault that can be reached.
   gap: Stretch,
-  // If no spare is proposed, the ends are the gap's, and there's no time.
-  ends: Stretch,
-  bypass: Bypass,
-  seconds: Int?,
+  verdict: Verdict,
 }
 
-// The best spare for one pair of ends.
-data Offer { ends: Stretch, bypass: Bypass, seconds: Int }
+// The ends of the bypass that's proposed, or the gap's if there's none.
+pub fn Repair.ends(self) -> Stretch {
+  if @verdict is :proposed(offer) { offer.ends } else { @gap }
+}
+
+pub fn Repair.is_proven(self) -> Bool { @verdict is :proposed(offer) and offer.is_proven }
+
+pub fn Repair.needs_spare_test(self) -> Bool {
+  @verdict is :proposed(offer) and not offer.is_proven
+}
 
 // This doesn't call `step`, whose ranking of the boxes is slow.
 pub fn Job.current_repair(self) -> Repair? {
@@ -31,7 +47,7 @@ pub fn Job.current_repair(self) -> Repair? {
   // One harm would be to have her splice in a spare that leaves the break in the circuit.
   claim every broken in 0..@cable.span_count() {
     if every taken in @results { taken.is_true_of(@cable, broken) } {
-      result is some(repair) and repair.ends.has_span(broken)
+      result is some(repair) and repair.ends().has_span(broken)
     }
   }
 
@@ -39,14 +55,14 @@ pub fn Job.current_repair(self) -> Repair? {
   claim if @cable.has_no_closures and result is some(repair) {
     every index, box in @cable.boxes {
       if box.access == :in_lane {
-        index + 1 != repair.ends.from and index + 1 != repair.ends.to
+        index + 1 != repair.ends().from and index + 1 != repair.ends().to
       }
     }
   }
 
   // Another would be to give up on the spares while a test could still narrow the gap.
   claim if @step() returns step {
-    if result is some(repair) and repair.bypass is :impossible { step is :found(_) }
+    if result is some(repair) and repair.verdict is :impossible { step is :found(_) }
   }
 
   if readings.find_conflict(@cable.span_count(), @readings()) is not none { return none }
@@ -59,7 +75,7 @@ fn Job.repair(self, fault: Stretch) -> Repair {
   claim result.is_searching
     == any box in fault.from + 1..fault.to { not @cable.is_unreachable(box) }
   claim result.gap.from <= fault.from and fault.to <= result.gap.to <= @cable.span_count()
-  claim result.ends.covers(result.gap) and result.ends.to <= @cable.span_count()
+  claim result.ends().covers(result.gap) and result.ends().to <= @cable.span_count()
 
   // The gap only goes past boxes that can't be reached.
   claim every box in result.gap.from + 1..=fault.from { @cable.is_unreachable(box) }
@@ -67,32 +83,32 @@ fn Job.repair(self, fault: Stretch) -> Repair {
 
   // Neither the spare's test nor its splices are asked for at an unreachable box.
   claim not @cable.is_unreachable(result.gap.from) and not @cable.is_unreachable(result.gap.to)
-  claim not @cable.is_unreachable(result.ends.from) and not @cable.is_unreachable(result.ends.to)
-  claim if result.bypass is :use_spare(wire) {
+  claim not @cable.is_unreachable(result.ends().from)
+    and not @cable.is_unreachable(result.ends().to)
+  claim if result.verdict is :proposed(offer) and offer.is_proven {
     any it in @spare_tests() {
-      it.wire == wire
+      it.wire == offer.wire
         and it.is_good
-        and it.over.from <= result.ends.from
-        and result.ends.to <= it.over.to
+        and it.over.from <= offer.ends.from
+        and offer.ends.to <= it.over.to
     }
   }
 
-  claim match result.bypass {
-    :use_spare(wire) => @spares.has(wire) and is_trusted(wire, result.ends, @spare_tests())
-    :test_spare(wire) => @spares.has(wire) and not failed_inside(wire, result.ends, @spare_tests())
+  claim match result.verdict {
+    :proposed(offer) => @spares.has(offer.wire)
+      and not failed_inside(offer.wire, offer.ends, @spare_tests())
+      and offer.is_proven == is_trusted(offer.wire, offer.ends, @spare_tests())
     :list_spares => @spares.is_empty()
     :find_span_first => result.is_searching and have_all_failed(@spares, result.gap, @spare_tests())
     :impossible => not result.is_searching and have_all_failed(@spares, result.gap, @spare_tests())
   }
 
   claim every wire in @spares {
-    if is_trusted(wire, result.gap, @spare_tests()) { result.bypass is :use_spare(_) }
+    if is_trusted(wire, result.gap, @spare_tests()) { result.is_proven() }
   }
 
-  claim match result.bypass {
-    :use_spare(_) => result.seconds == @stated_seconds(result.ends, true)
-    :test_spare(_) => result.seconds == @stated_seconds(result.ends, false)
-    else => result.seconds is none and result.ends == result.gap
+  claim if result.verdict is :proposed(offer) {
+    offer.seconds == @stated_seconds(offer.ends, offer.is_proven)
   }
 
   // If the rules allow any bypass, one is proposed, and no other comes before it.
@@ -100,21 +116,21 @@ fn Job.repair(self, fault: Stretch) -> Repair {
     every to in fault.to..=@cable.span_count() {
       every wire in @spares {
         if @allows(wire, Stretch { from, to }) {
-          @is_no_worse(result.bypass, result.ends, wire, Stretch { from, to })
+          result.verdict is :proposed(offer) and @is_no_worse(offer, wire, Stretch { from, to })
         }
       }
     }
   }
 
   // The harm would be to splice into a wire that she has recorded as failing between the ends.
-  claim if result.bypass is :use_spare(wire) {
+  claim if result.verdict is :proposed(offer) and offer.is_proven {
     every taken in @spare_results {
-      if taken.wire == wire and taken.lies_within(@cable, result.ends) { taken.is_good }
+      if taken.wire == offer.wire and taken.lies_within(@cable, offer.ends) { taken.is_good }
     }
   }
 
   // Another would be to have her replace the cable when no spare has been seen to fail.
-  claim if result.bypass is :impossible {
+  claim if result.verdict is :impossible {
     any taken in @spare_results { not taken.is_good }
   }
 
@@ -122,26 +138,21 @@ fn Job.repair(self, fault: Stretch) -> Repair {
   is_searching = survey.points[fault.from + 1..fault.to].any(it => it.test_seconds is not none)
   gap = bypass.gap_around(survey, fault)
   offers = @offers_around(gap)
-  if offers.min_by(it => @order(it)) is some(best) {
+  verdict: Verdict = if offers.min_by(it => @order(it)) is some(best) {
     prove every other in offers {
       every wire in @spares {
-        if @allows(wire, other.ends) { @is_no_worse(best.bypass, best.ends, wire, other.ends) }
+        if @allows(wire, other.ends) { @is_no_worse(best, wire, other.ends) }
       }
     } by {
       @order_agrees_with_rank(best, other)
     }
 
-    return Repair {
-      fault,
-      is_searching,
-      gap,
-      ends: best.ends,
-      bypass: best.bypass,
-      seconds: best.seconds,
+    prove if bypass.choose(@spares, gap, @spare_tests())?.is_proven else false {
+      any it in offers { it.ends == gap and it.is_proven }
     }
-  }
 
-  refusal: Bypass = if @spares.is_empty() {
+    :proposed(best)
+  } else if @spares.is_empty() {
     :list_spares
   } else if is_searching {
     :find_span_first
@@ -149,12 +160,12 @@ fn Job.repair(self, fault: Stretch) -> Repair {
     :impossible
   }
 
-  Repair { fault, is_searching, gap, ends: gap, bypass: refusal, seconds: none }
+  Repair { fault, is_searching, gap, verdict }
 }
 
 fn Job.order(self, offer: Offer) -> (Bool, Int, Int, Int) {
   length = @cable.distance(offer.ends.from, offer.ends.to)
-  (offer.bypass is :test_spare(_), offer.seconds, length, offer.ends.from)
+  (not offer.is_proven, offer.seconds, length, offer.ends.from)
 }
 
 // An offer for each pair of ends that takes in the gap and has a spare that isn't ruled out.
@@ -182,11 +193,9 @@ fn Job.offers_around(self, gap: Stretch) -> List<Offer> {
 
       if @cable.is_unreachable(from) or @cable.is_unreachable(to) { continue }
       ends = Stretch { from, to }
-      chosen = bypass.choose(@spares, ends, tests)
-      if chosen is :use_spare(_) | :test_spare(_) {
-        seconds = @bypass_seconds(survey, ends, chosen is :use_spare(_))
-        offers.push(Offer { ends, bypass: chosen, seconds })
-      }
+      Choice { wire, is_proven } = bypass.choose(@spares, ends, tests) else continue
+      seconds = @bypass_seconds(survey, ends, is_proven)
+      offers.push(Offer { wire, is_proven, ends, seconds })
     }
   }
 
@@ -197,9 +206,9 @@ spec fn Job.is_sound(self, offer: Offer) -> Bool {
   offer.ends.from < offer.ends.to <= @cable.span_count()
     and not @cable.is_unreachable(offer.ends.from)
     and not @cable.is_unreachable(offer.ends.to)
-    and offer.bypass == bypass.choose(@spares, offer.ends, @spare_tests())
-    and offer.bypass is :use_spare(_) | :test_spare(_)
-    and offer.seconds == @stated_seconds(offer.ends, offer.bypass is :use_spare(_))
+    and bypass.choose(@spares, offer.ends, @spare_tests())
+      == Choice { wire: offer.wire, is_proven: offer.is_proven }
+    and offer.seconds == @stated_seconds(offer.ends, offer.is_proven)
 }
 
 spec fn Job.has_offer_if_allowed(self, offers: [Offer], from: Size, to: Size) -> Bool {
@@ -217,19 +226,18 @@ spec fn Job.allows(self, wire: Str, ends: Stretch) -> Bool {
     and not failed_inside(wire, ends, @spare_tests())
 }
 
-spec fn Job.is_no_worse(self, proposal: Bypass, ends: Stretch, wire: Str, other: Stretch) -> Bool {
+spec fn Job.is_no_worse(self, offer: Offer, wire: Str, other: Stretch) -> Bool {
   opaque
 
-  ends.from < ends.to <= @cable.span_count()
+  offer.ends.from < offer.ends.to <= @cable.span_count()
     and other.from < other.to <= @cable.span_count()
-    and proposal is :use_spare(proposed) | :test_spare(proposed)
-    and @rank(proposed, ends) <= @rank(wire, other)
+    and @rank(offer.wire, offer.ends) <= @rank(wire, other)
 }
 
 proof fn Job.order_agrees_with_rank(self, best: Offer, other: Offer) {
   require @is_sound(best) and @is_sound(other) and @order(best) <= @order(other)
   claim every wire in @spares {
-    if @allows(wire, other.ends) { @is_no_worse(best.bypass, best.ends, wire, other.ends) }
+    if @allows(wire, other.ends) { @is_no_worse(best, wire, other.ends) }
   }
 
   // Every span has some length, so only an offer with the same ends can tie in everything.
@@ -253,19 +261,19 @@ spec fn Job.rank(self, wire: Str, ends: Stretch) -> (Bool, Int, Int, Int, Int) {
 // The page gives this as its reason for ends that are wider than the gap.
 pub proof fn Job.wider_ends_are_quicker(self, repair: Repair) {
   require repair.fault.from < repair.fault.to <= @cable.span_count()
-  require repair == @repair(repair.fault) and repair.ends != repair.gap
-  claim repair.seconds is some(seconds)
-    and seconds < @stated_seconds(repair.gap, repair.bypass is :use_spare(_))
+  require repair == @repair(repair.fault) and repair.ends() != repair.gap
+  claim repair.verdict is :proposed(offer)
+    and offer.seconds < @stated_seconds(repair.gap, offer.is_proven)
 
-  if repair.bypass is :use_spare(wire) | :test_spare(wire) {
-    prove @allows(wire, repair.gap)
-    prove @is_no_worse(repair.bypass, repair.ends, wire, repair.gap)
-    prove is_trusted(wire, repair.gap, @spare_tests()) == (repair.bypass is :use_spare(_))
-    prove @rank(wire, repair.gap).2 < @rank(wire, repair.ends).2
+  if repair.verdict is :proposed(offer) {
+    prove @allows(offer.wire, repair.gap)
+    prove @is_no_worse(offer, offer.wire, repair.gap)
+    prove is_trusted(offer.wire, repair.gap, @spare_tests()) == offer.is_proven
+    prove @rank(offer.wire, repair.gap).2 < @rank(offer.wire, offer.ends).2
   }
 }
 
-spec fn SpareResult.lies_within(self, cable: Cable, gap: Stretch) -> Bool {
-  (any point in gap.from..=gap.to { cable.is_at(point, @from) })
-    and (any point in gap.from..=gap.to { cable.is_at(point, @to) })
+spec fn SpareResult.lies_within(self, cable: Cable, ends: Stretch) -> Bool {
+  (any point in ends.from..=ends.to { cable.is_at(point, @from) })
+    and (any point in ends.from..=ends.to { cable.is_at(point, @to) })
 }

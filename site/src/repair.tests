@@ -74,9 +74,11 @@ test "of two that are as quick and as short, the one nearer the cabinet beats th
   job.change_box(1, box => box.access = :buried)
   job.change_timings(it => it.freeing_lid = 1)
   repair = job.repair(Stretch { from: 2, to: 3 })
-  expect (repair.bypass, repair.ends) == (:use_spare("Blue"), Stretch { from: 1, to: 3 })
+  expect repair.verdict is :proposed(Offer { wire: "Blue", is_proven: true, .. })
+  expect repair.ends() == Stretch { from: 1, to: 3 }
   job.change_timings(it => it.freeing_lid = 2)
-  expect job.repair(Stretch { from: 2, to: 3 }).bypass == :use_spare("Red")
+  expect job.repair(Stretch { from: 2, to: 3 }).verdict
+    is :proposed(Offer { wire: "Red", is_proven: true, .. })
 }
 
 test "a failure over the wider ends leaves the nearer ones to be tried" {

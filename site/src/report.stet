@@ -22,13 +22,15 @@ fn findings(job: Job) -> List<Text?> {
 
 fn bypass(job: Job) -> List<Text?> {
   repair = job.current_repair() else return []
-  [
+  var lines: List<Text?> = [
     words.warning_before_bypass(job, repair),
     "Bypass: {words.verdict(job, repair)}",
-    words.bypass_time(repair),
-    if repair.seconds is none { none } else { words.obstacles(job, repair.ends) },
-    words.caveat(repair),
   ]
+  if repair.verdict is :proposed(offer) {
+    lines += [words.bypass_time(offer), words.obstacles(job, offer.ends), words.caveat(repair)]
+  }
+
+  lines
 }
 
 fn evidence(job: Job) -> List<Text> {

@@ -49,8 +49,8 @@ pub view Street(job: Job, step: Step, repair: Repair?) {
             />
           }
           <div class="point" style.left="100%"><figures.ButtonPole/><div class="riser"></div></div>
-          if repair is some(it) and it.bypass is :use_spare(_) {
-            <Band class="jumper" one={it.ends.from} other={it.ends.to} count={@count}/>
+          if repair is some(it) and it.is_proven() {
+            <Band class="jumper" one={it.ends().from} other={it.ends().to} count={@count}/>
           }
           <Advice job={job} step={step}/>
           <div class="point technician" style.left="{across(job.standing_point(), @count)}%">

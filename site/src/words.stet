@@ -1,7 +1,7 @@
 // How the page names places and writes its figures.
 import ./bypass { SpareTest }
 import ./cable { Cable }
-import ./job { Job, Repair }
+import ./job { Job, Offer, Repair }
 import ./readings { Conflict, Reading, suspects }
 import ./span { Unit }
 import ./stretch { Stretch }
@@ -86,26 +86,26 @@ pub fn spare_test(cable: Cable, taken: SpareTest) -> Text {
 }
 
 pub fn verdict(job: Job, repair: Repair) -> Text {
-  claim result.starts_with("No.") == (repair.bypass is :impossible)
+  claim result.starts_with("No.") == (repair.verdict is :impossible)
 
-  ends = between(job.cable, repair.ends)
-  match repair.bypass {
-    :use_spare(wire) => "Yes. {wire} tested good {ends}."
-    :test_spare(wire) => "Not known yet. Test {wire} {ends}."
+  ends = between(job.cable, repair.ends())
+  match repair.verdict {
+    :proposed(offer) if offer.is_proven => "Yes. {offer.wire} tested good {ends}."
+    :proposed(offer) => "Not known yet. Test {offer.wire} {ends}."
     :list_spares => "Not known yet. No spare wire is listed."
     :find_span_first => "Not known yet. Find the faulty span first."
     :impossible => "No. Every spare has failed {ends}."
   }
 }
 
-pub fn bypass_time(repair: Repair) -> Text? {
-  time = minutes(try repair.seconds)
-  if repair.bypass is :use_spare(_) { "About {time}." } else { "About {time} if the spare passes." }
+pub fn bypass_time(offer: Offer) -> Text {
+  time = minutes(offer.seconds)
+  if offer.is_proven { "About {time}." } else { "About {time} if the spare passes." }
 }
 
 // A bypass that works can hide that the cable's fault is still to be traced.
 pub fn caveat(repair: Repair) -> Text? {
-  if repair.is_searching and repair.bypass is :use_spare(_) {
+  if repair.is_searching and repair.is_proven() {
     "The faulty span hasn't been found."
   } else {
     none
@@ -120,7 +120,7 @@ pub fn warning_before_test(job: Job) -> Text? {
 
 // While the search goes on, the warning has already come with the box that's requested.
 pub fn warning_before_bypass(job: Job, repair: Repair) -> Text? {
-  if repair.is_searching or repair.bypass is not :test_spare(_) { return none }
+  if repair.is_searching or not repair.needs_spare_test() { return none }
   warning_before_test(job)
 }
 
