@@ -61,8 +61,8 @@ view BoxRow(cable: Cable, box: RoadBox) {
         <input
           type="checkbox"
           aria-label="Unreachable: box {number}"
-          checked={box.is_unreachable}
-          on.change={session.change(it => it.set_unreachable(id, checked))}
+          checked={box.is_marked}
+          on.change={session.change(it => it.set_marked(id, checked))}
         />
         "Unreachable"
       </label>

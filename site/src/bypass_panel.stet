@@ -193,7 +193,7 @@ view EndField(label: Str, job: Job, point: Size, on.change: Place) {
   <label>
     {label}
     <select value={point} on.change={on.change(job.cable.place_at(value))}>
-      for choice in 0..=job.cable.span_count() if not job.cable.is_unreachable(choice) {
+      for choice in 0..=job.cable.span_count() if job.cable.can_reach(choice) {
         <option value="{choice}">{words.title(job.cable, choice)}</option>
       }
     </select>

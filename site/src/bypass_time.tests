@@ -98,7 +98,7 @@ test "both say the same of each end, whatever its access is and wherever she sta
   (to, is_box_2_marked) = each((2, false), (2, true), (3, false))
   is_proven = each(false, true)
   var job = suspecting(1, to)
-  job.set_unreachable(2, is_box_2_marked)
+  job.set_marked(2, is_box_2_marked)
   if is_proven { test_spare(edit job, "Red", 0, 4, true) }
 
   // With no minutes for a lane or a lid, nothing is gained by going past one.

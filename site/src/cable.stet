@@ -29,15 +29,18 @@ pub data Timings is Json {
   splicing: Minutes = 10,
 }
 
-pub data RoadBox is Json {
+pub data RoadBox {
   key id: Int,
   landmark: Text = "",
   access: Access = :sidewalk,
-  // This is only her own mark. `Cable.can_reach` says whether the box can be used.
-  is_unreachable: Bool = false,
+  // Whether she has marked it as unreachable. Ask `Cable.can_reach` before sending her to a box.
+  is_marked: Bool = false,
   // This is the span that arrives from the cabinet's side.
   span: Span = Span {},
 }
+
+// Saved jobs have the mark under its older name.
+pub RoadBox is Json { is_marked as "is_unreachable" }
 
 // Unlike a point's number, a place means the same after boxes are added, moved or removed.
 pub type Place = cabinet | box(id: Int) | button
@@ -83,17 +86,29 @@ pub fn Cable.spans(self) -> List<Span> { @boxes.map(box => box.span) + [@last_sp
 // This is none at the cabinet and at the button.
 pub fn Cable.box_at(self, point: Size) -> read RoadBox? { @boxes.get(point - 1) }
 
-pub fn Cable.can_reach(self, box: RoadBox) -> Bool {
-  claim if box.is_unreachable { not result }
-  claim if not box.is_unreachable { result == (box.access != :in_lane or not @has_no_closures) }
+// A box is out of reach if she has marked it, or if it's in a lane on a day with no closures.
+pub fn Cable.can_reach(self, point: Size) -> Bool {
+  claim if not 1 <= point <= @boxes.size { result }
+  claim if 1 <= point <= @boxes.size {
+    box = @boxes[point - 1]
+    if box.is_marked {
+      not result
+    } else {
+      result == (box.access != :in_lane or not @has_no_closures)
+    }
+  }
 
-  not box.is_unreachable and not (@has_no_closures and box.access == :in_lane)
+  box = @box_at(point) else return true
+  not box.is_marked and not (@has_no_closures and box.access == :in_lane)
 }
 
-pub fn Cable.is_unreachable(self, point: Size) -> Bool {
-  claim result == (1 <= point <= @boxes.size and not @can_reach(@boxes[point - 1]))
+pub fn Cable.reachable_ids(self) -> List<Int> {
+  var ids = List<Int>()
+  for index, box in @boxes {
+    if @can_reach(index + 1) { ids.push(box.id) }
+  }
 
-  not @can_reach(@box_at(point) else return false)
+  ids
 }
 
 pub fn Cable.place_at(self, point: Size) -> Place {
@@ -215,7 +230,7 @@ pub fn Timings.minutes_to_open(self, access: Access) -> Minutes {
 pub fn Cable.survey(self) -> Survey {
   claim result.span_count() == @span_count()
   claim every point in 0..=@span_count() {
-    result.can_test(point) == (1 <= point <= @boxes.size and @can_reach(@boxes[point - 1]))
+    result.can_test(point) == (1 <= point <= @boxes.size and @can_reach(point))
   }
 
   claim result.weights[@boxes.size] == stated_weight(@last_span, @unit)
@@ -223,7 +238,7 @@ pub fn Cable.survey(self) -> Survey {
   claim every index, box in @boxes {
     lid = if box.access == :buried { @timings.freeing_lid } else { 0 }
     lane = if box.access == :in_lane { @timings.closing_lane } else { 0 }
-    not @can_reach(box)
+    not @can_reach(index + 1)
       or result.points[index + 1].test_seconds == (@timings.testing + lid + lane) * 60
   }
 
@@ -258,6 +273,6 @@ fn Cable.seconds_from_cabinet(self, point: Size) -> Size {
 
 fn Cable.test_seconds(self, point: Size) -> Size? {
   box = try @box_at(point)
-  if not @can_reach(box) { return none }
+  if not @can_reach(point) { return none }
   (@timings.minutes_to_open(box.access) + @timings.testing) * 60
 }

@@ -1,8 +1,10 @@
+import json
+
 fn three_boxes() -> Cable {
   Cable {
     boxes: [
       RoadBox { id: 7, access: :buried, span: Span { length: 60, hazards: [:digging] } },
-      RoadBox { id: 3, is_unreachable: true, span: Span { length: 30, hazards: [:flooding] } },
+      RoadBox { id: 3, is_marked: true, span: Span { length: 30, hazards: [:flooding] } },
       RoadBox { id: 5, access: :in_lane, span: Span { length: 20, hazards: [:old_splice] } },
     ],
     last_span: Span { length: 10, hazards: [:flooding, :old_splice] },
@@ -34,4 +36,10 @@ test "places are found by id" {
   cable = three_boxes()
   expect cable.point_of(:box(3)) == 2 and cable.point_of(:button) == 4
   expect cable.point_of(:box(2)) is none
+}
+
+test "her mark is saved, and read back, under its older name" {
+  saved = `{"id":3,"landmark":"","access":"sidewalk","is_unreachable":true,"span":{"length":30,"hazards":[]}}`
+  box = RoadBox { id: 3, is_marked: true }
+  expect json.encode(box) == saved and json.decode<RoadBox>(saved) == box
 }

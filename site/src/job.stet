@@ -54,10 +54,10 @@ pub type Job {
   }
 
   // The harm would be for some other edit to lift the mark, and so have the box requested.
-  claim every method except [set_unreachable] {
+  claim every method except [set_marked] {
     every was in old @cable.boxes {
       every box in @cable.boxes {
-        if box.id == was.id { box.is_unreachable == was.is_unreachable }
+        if box.id == was.id { box.is_marked == was.is_marked }
       }
     }
   }
@@ -179,7 +179,7 @@ pub fn Job.suspects(self) -> Stretch {
 pub fn Job.step(self) -> Step {
   claim if result is :test_next(candidates) {
     every it in candidates {
-      1 <= it.box <= @cable.boxes.size and not @cable.boxes[it.box - 1].is_unreachable
+      1 <= it.box <= @cable.boxes.size and not @cable.boxes[it.box - 1].is_marked
     }
   }
 

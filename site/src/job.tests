@@ -45,7 +45,7 @@ test "a spare's failure still counts once a box at its end is unreachable" {
   job.set_spares(["Blue"])
   job.record_spare(SpareResult { wire: "Blue", from: :cabinet, to: :button, is_good: true })
   job.record_spare(SpareResult { wire: "Blue", from: :box(7), to: :box(8), is_good: false })
-  job.set_unreachable(each(7, 8), true)
+  job.set_marked(each(7, 8), true)
   expect job.repair(fault).verdict == :impossible
 }
 
@@ -59,7 +59,7 @@ test "a spare can be tested from either end" {
 test "losing a box at the gap's end widens the gap, and the old test no longer covers it" {
   var job = broken_between_7_and_8()
   job.record_spare(SpareResult { wire: "Blue", from: :box(7), to: :box(8), is_good: true })
-  job.set_unreachable(8, true)
+  job.set_marked(8, true)
   expect job.step() == :found(fault)
   expect job.repair(fault) == Repair {
     fault,

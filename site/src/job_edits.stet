@@ -71,13 +71,13 @@ pub fn Job.stand_at(edit self, place: Place) {
   if @cable.has(place) { @standing = place }
 }
 
-pub fn Job.set_unreachable(edit self, box_id: Int, is_unreachable: Bool) {
+pub fn Job.set_marked(edit self, box_id: Int, is_marked: Bool) {
   claim @cable.boxes.size == (old @cable.boxes).size
   claim every index, box in old @cable.boxes {
-    @cable.boxes[index] == if box.id == box_id { RoadBox { ..box, is_unreachable } } else { box }
+    @cable.boxes[index] == if box.id == box_id { RoadBox { ..box, is_marked } } else { box }
   }
 
-  @cable.change_box(box_id, box => box.is_unreachable = is_unreachable)
+  @cable.change_box(box_id, box => box.is_marked = is_marked)
 }
 
 pub fn Job.set_no_closures(edit self, has_no_closures: Bool) {

@@ -17,7 +17,7 @@ type Edit =
   | remove_result(u8)
   | test_spare(wire: Wire, from: u8, to: u8, is_good: Bool)
   | list_spares(List<Wire>)
-  | set_unreachable(box: u8, is_unreachable: Bool)
+  | set_marked(box: u8, is_marked: Bool)
   | set_no_closures(Bool)
   | walk(place: u8)
   | describe_span(span: u8, length: Length, hazard: Hazard)
@@ -188,11 +188,11 @@ fn make(change: Edit, broken: u8, edit job: Job, edit book: Notebook) {
       book.spares = wires.map(wire => "{wire.name}")
       job.set_spares(book.spares)
     }
-    :set_unreachable(box, is_unreachable) => {
+    :set_marked(box, is_marked) => {
       id = book.id(box) else return
-      job.set_unreachable(id, is_unreachable)
+      job.set_marked(id, is_marked)
       book.unreachable.retain(it => it != :box(id))
-      if is_unreachable { book.unreachable.push(:box(id)) }
+      if is_marked { book.unreachable.push(:box(id)) }
     }
     :set_no_closures(is_ticked) => {
       job.set_no_closures(is_ticked)

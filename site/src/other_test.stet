@@ -21,7 +21,7 @@ fn record(measured: BoxResult) {
 
 pub view OtherTestDialog(cable: Cable) {
   // Another tab may remove the chosen box, or make it unreachable.
-  live testable_id = cable.boxes.first_where(it => it.id == @chosen_id and cable.can_reach(it))?.id
+  live testable_id = cable.reachable_ids().first_where(id => id == @chosen_id)
 
   // The view starts over with each job, but the file's vars don't.
   task start_closed { @is_open = false }
@@ -34,7 +34,7 @@ pub view OtherTestDialog(cable: Cable) {
         "Tested at"
         <select value={@testable_id} on.change={@chosen_id = value}>
           <option value="">"Choose a box"</option>
-          for index, box in cable.boxes if cable.can_reach(box) {
+          for index, box in cable.boxes if cable.can_reach(index + 1) {
             <option value="{box.id}">{words.title(cable, index + 1)}</option>
           }
         </select>

@@ -110,7 +110,7 @@ test "it's given once, ahead of the request, just if a spare has passed and a te
       var job = suspecting(from, to)
       for (wire, one, other, is_good) in history { test_spare(edit job, wire, one, other, is_good) }
       match change {
-        "box 2 unreachable" => job.set_unreachable(2, true)
+        "box 2 unreachable" => job.set_marked(2, true)
         "no spares" => job.set_spares([])
         "a conflict" =>
           job.record(BoxResult { box_id: 2, toward_cabinet: :open, toward_button: :open })

@@ -72,19 +72,17 @@ pub fn Job.current_repair(self) -> Repair? {
 fn Job.repair(self, fault: Stretch) -> Repair {
   require fault.from < fault.to <= @cable.span_count()
   claim result.fault == fault
-  claim result.is_searching
-    == any box in fault.from + 1..fault.to { not @cable.is_unreachable(box) }
+  claim result.is_searching == any box in fault.from + 1..fault.to { @cable.can_reach(box) }
   claim result.gap.from <= fault.from and fault.to <= result.gap.to <= @cable.span_count()
   claim result.ends().covers(result.gap) and result.ends().to <= @cable.span_count()
 
   // The gap only goes past boxes that can't be reached.
-  claim every box in result.gap.from + 1..=fault.from { @cable.is_unreachable(box) }
-  claim every box in fault.to..result.gap.to { @cable.is_unreachable(box) }
+  claim every box in result.gap.from + 1..=fault.from { not @cable.can_reach(box) }
+  claim every box in fault.to..result.gap.to { not @cable.can_reach(box) }
 
   // Neither the spare's test nor its splices are asked for at an unreachable box.
-  claim not @cable.is_unreachable(result.gap.from) and not @cable.is_unreachable(result.gap.to)
-  claim not @cable.is_unreachable(result.ends().from)
-    and not @cable.is_unreachable(result.ends().to)
+  claim @cable.can_reach(result.gap.from) and @cable.can_reach(result.gap.to)
+  claim @cable.can_reach(result.ends().from) and @cable.can_reach(result.ends().to)
   claim if result.verdict is :proposed(offer) and offer.is_proven {
     any it in @spare_tests() {
       it.wire == offer.wire
@@ -191,7 +189,7 @@ fn Job.offers_around(self, gap: Stretch) -> List<Offer> {
 
       invariant every done in gap.to..to { @has_offer_if_allowed(offers, from, done) }
 
-      if @cable.is_unreachable(from) or @cable.is_unreachable(to) { continue }
+      if not @cable.can_reach(from) or not @cable.can_reach(to) { continue }
       ends = Stretch { from, to }
       Choice { wire, is_proven } = bypass.choose(@spares, ends, tests) else continue
       seconds = @bypass_seconds(survey, ends, is_proven)
@@ -204,8 +202,8 @@ fn Job.offers_around(self, gap: Stretch) -> List<Offer> {
 
 spec fn Job.is_sound(self, offer: Offer) -> Bool {
   offer.ends.from < offer.ends.to <= @cable.span_count()
-    and not @cable.is_unreachable(offer.ends.from)
-    and not @cable.is_unreachable(offer.ends.to)
+    and @cable.can_reach(offer.ends.from)
+    and @cable.can_reach(offer.ends.to)
     and bypass.choose(@spares, offer.ends, @spare_tests())
       == Choice { wire: offer.wire, is_proven: offer.is_proven }
     and offer.seconds == @stated_seconds(offer.ends, offer.is_proven)
@@ -221,8 +219,8 @@ spec fn Job.has_offer_if_allowed(self, offers: [Offer], from: Size, to: Size) ->
 }
 
 spec fn Job.allows(self, wire: Str, ends: Stretch) -> Bool {
-  not @cable.is_unreachable(ends.from)
-    and not @cable.is_unreachable(ends.to)
+  @cable.can_reach(ends.from)
+    and @cable.can_reach(ends.to)
     and not failed_inside(wire, ends, @spare_tests())
 }
 

@@ -149,7 +149,7 @@ test "a repair names just the spans that no result has cleared, whichever boxes 
         if is_by_lanes {
           job.change_box(box, it => it.access = :in_lane)
         } else {
-          job.set_unreachable(box, true)
+          job.set_marked(box, true)
         }
       }
 

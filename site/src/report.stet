@@ -39,10 +39,8 @@ fn evidence(job: Job) -> List<Text> {
     lines.push("Spare {it.wire}: {words.spare_test(job.cable, it)}")
   }
 
-  for index, box in job.cable.boxes {
-    if not job.cable.can_reach(box) {
-      lines.push("{words.title(job.cable, index + 1)}: Unreachable")
-    }
+  for point in 1..=job.cable.boxes.size {
+    if not job.cable.can_reach(point) { lines.push("{words.title(job.cable, point)}: Unreachable") }
   }
 
   if job.cable.has_no_closures { lines.push("No lane closures today") }

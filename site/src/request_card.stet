@@ -47,7 +47,7 @@ pub fn record(measured: BoxResult) {
 
 fn skip(box_id: Int, is_there: Bool) {
   session.change(it => {
-    it.set_unreachable(box_id, true)
+    it.set_marked(box_id, true)
     if is_there { it.stand_at(:box(box_id)) }
   })
 

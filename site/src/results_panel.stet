@@ -36,7 +36,7 @@ pub view ResultsPanel(job: Job) {
         </Entry>
       }
     </ol>
-    if job.cable.boxes.any(box => job.cable.can_reach(box)) {
+    if not job.cable.reachable_ids().is_empty() {
       <button on.click={other_test.ask(none)}>"Record a test at another box"</button>
     }
     <button class="ghost" on.click={copy_report()}>

@@ -69,9 +69,9 @@ view Whereabouts(job: Job) {
 
 // These are just the boxes that she has marked, since only a mark can be lifted here.
 view UnreachableBoxes(job: Job) {
-  if not job.cable.boxes.any(box => box.is_unreachable) { return }
+  if not job.cable.boxes.any(box => box.is_marked) { return }
   <section class="panel">
-    for index, box in job.cable.boxes if box.is_unreachable {
+    for index, box in job.cable.boxes if box.is_marked {
       <div class="row">
         <span class="status danger">"Box {index + 1} is unreachable"</span>
         <button
@@ -88,4 +88,4 @@ view UnreachableBoxes(job: Job) {
 
 fn move_to(place: Place) { session.change(it => it.stand_at(place)) }
 
-fn reopen(box_id: Int) { session.change(it => it.set_unreachable(box_id, false)) }
+fn reopen(box_id: Int) { session.change(it => it.set_marked(box_id, false)) }

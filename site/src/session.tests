@@ -297,7 +297,7 @@ fn edited_all_over() -> Job {
   job.title = "Harbor Road"
   job.record(beyond_box_2)
   job.stand_at(:box(8))
-  job.set_unreachable(1, true)
+  job.set_marked(1, true)
   job.set_spares(["Blue", "Red"])
   job.change_box(2, box => box.span = Span { length: 44, hazards: [:digging] })
   job.change_last_span(span => span.set_hazard(:flooding, true))

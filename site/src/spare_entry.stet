@@ -12,7 +12,7 @@ pub data Entry { wire: Text, from: Place, to: Place, outcome: Outcome? = none }
 fn Entry.can_be_chosen(self, job: Job) -> Bool {
   job.spares.has(@wire)
     and [@from, @to].all(
-      end => job.cable.point_of(end) is some(point) and not job.cable.is_unreachable(point)
+      end => job.cable.point_of(end) is some(point) and job.cable.can_reach(point)
     )
 }
 

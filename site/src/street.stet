@@ -42,7 +42,7 @@ pub view Street(job: Job, step: Step, repair: Repair?) {
           for index, box in job.cable.boxes {
             <Pit
               access={box.access}
-              is_unreachable={not job.cable.can_reach(box)}
+              can_reach={job.cable.can_reach(index + 1)}
               number={index + 1}
               title={words.title(job.cable, index + 1)}
               style.left="{across(index + 1, @count)}%"
@@ -119,10 +119,10 @@ view Chance(weight: Size, among: [Size]) {
   </div>
 }
 
-view Pit(access: Access, is_unreachable: Bool, number: Size, title: Str, ...div) {
-  <div class="point {access.name}" class.unreachable={is_unreachable} ...>
+view Pit(access: Access, can_reach: Bool, number: Size, title: Str, ...div) {
+  <div class="point {access.name}" class.unreachable={not can_reach} ...>
     <div class="obstacle">
-      if is_unreachable {
+      if not can_reach {
         <Icon name={icons.ban}/>
       } else if access == :in_lane {
         <Icon name={icons.traffic_cone}/>

@@ -2,7 +2,7 @@
 
 pub data Point {
   seconds_from_cabinet: Size,
-  // This is none where no test can be made: at either end, and at an unreachable box.
+  // This is none where no test can be made: at either end, and at a box that can't be reached.
   test_seconds: Size?,
 }
 

@@ -153,7 +153,7 @@ pub fn obstacles(job: Job, ends: Stretch) -> Text {
 // Unlike a bypass, a repair doesn't go past a box that can't be reached. It waits for it.
 pub fn repair_extent(cable: Cable, fault: Stretch) -> Text {
   ends = "from {place(cable, fault.from)} to {place(cable, fault.to)}"
-  awaited = [fault.from, fault.to].filter(end => cable.is_unreachable(end))
+  awaited = [fault.from, fault.to].filter(end => not cable.can_reach(end))
   if awaited.is_empty() { return ends }
   "{ends}, once {awaited.map(end => place(cable, end)).join(" and ")} can be reached"
 }
