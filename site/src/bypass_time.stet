@@ -1,14 +1,19 @@
 // How long it takes to put in a bypass, from where she stands.
 part of job
 
-// What she has to get past to splice at this point. It's :sidewalk if there's nothing.
-pub fn Job.access_for_splice(self, point: Size) -> Access {
-  claim (result == :in_lane) == @has_to_open(point, :in_lane)
-  claim (result == :buried) == @has_to_open(point, :buried)
+// Whether she's at this box and has tested it, so that it has no lid to free or lane to close.
+pub fn Job.is_open(self, point: Size) -> Bool {
+  claim every access: Access {
+    @has_to_open(point, access) == (@cable.box_at(point)?.access == access and not result)
+  }
 
-  box = @cable.box_at(point) else return :sidewalk
-  is_open = @standing == :box(box.id) and @results.any(it => it.box_id == box.id)
-  if is_open { :sidewalk } else { box.access }
+  box = @cable.box_at(point) else return false
+  @standing == :box(box.id) and @results.any(it => it.box_id == box.id)
+}
+
+fn Job.minutes_to_open(self, end: Size) -> Int {
+  box = @cable.box_at(end) else return 0
+  if @is_open(end) { 0 } else { @cable.timings.minutes_to_open(box.access) }
 }
 
 // The survey is passed in because it's slow to make, and many pairs of ends are timed.
@@ -19,8 +24,7 @@ fn Job.bypass_seconds(self, survey: Survey, ends: Stretch, is_proven: Bool) -> I
   (timings, standing) = (@cable.timings, @standing_point())
   approach = min(survey.walk_seconds(standing, ends.from), survey.walk_seconds(standing, ends.to))
   crossing = survey.walk_seconds(ends.from, ends.to)
-  opening = timings.minutes_to_open(@access_for_splice(ends.from))
-    + timings.minutes_to_open(@access_for_splice(ends.to))
+  opening = @minutes_to_open(ends.from) + @minutes_to_open(ends.to)
   proving = if is_proven { 0 } else { timings.testing * 60 + crossing }
   approach + crossing + (opening + 2 * timings.splicing) * 60 + proving
 }

@@ -134,19 +134,22 @@ pub fn obstacles(job: Job, ends: Stretch) -> Text {
     }
   }
 
-  sentences = [ends.from, ends.to].filter_map(end => match job.access_for_splice(end) {
-    // She's at that box and has tested it, but that may have been yesterday.
-    :sidewalk if job.cable.box_at(end)?.access == :in_lane =>
-      some("Box {end} is in a lane, and this time assumes that it's still closed.")
-    :sidewalk => none
-    :buried => some("There's a lid to free at {place(job.cable, end)}.")
-    :in_lane => some("There's a lane to close at {place(job.cable, end)}.")
-  })
-
+  sentences = [ends.from, ends.to].filter_map(end => obstacle(job, end))
   if sentences.is_empty() {
     "There's no lane to close or lid to free."
   } else {
     sentences.join(" ")
+  }
+}
+
+fn obstacle(job: Job, end: Size) -> Text? {
+  box = try job.cable.box_at(end)
+  match (box.access, job.is_open(end)) {
+    (:in_lane, false) => "There's a lane to close at box {end}."
+    // She's at that box and has tested it, but that may have been yesterday.
+    (:in_lane, true) => "Box {end} is in a lane, and this time assumes that it's still closed."
+    (:buried, false) => "There's a lid to free at box {end}."
+    (:buried, true) | (:sidewalk, _) => none
   }
 }
 
