@@ -56,7 +56,7 @@ While **No lane closures today** is ticked, every box in a traffic lane counts a
 
 ## The rules that it keeps
 
-These are proved of the code that works out the advice and edits the job. The forms that feed it, and the words and pictures that show its answers, are only tested, except where a row names `words`.
+These are proved of the code that works out the advice and edits the job. The forms that feed it, and the words and pictures that show its answers, are only tested, except where a row names `instructions`.
 
 A span is *suspect* until a result clears it. The *gap* runs between the nearest reachable places on either side of the suspect spans.
 
@@ -74,8 +74,8 @@ A span is *suspect* until a result clears it. The *gap* runs between the nearest
 | **A proposed bypass takes in every suspect span,** and ends only at places that can be reached. If there's one break and the readings are true, the break is between its ends. None is proposed while one break can't explain the results. | `repair` |
 | **A bypass counts as proven only if its spare is listed, and has one good test over the whole of it.** None of that spare's failures may lie wholly inside that test. A spare is never proposed between two ends if it has a failure wholly between them. With no spare listed, she's asked to list them. | `bypass`, `repair` |
 | **The quickest proven bypass is proposed, or if there's none, the quickest that isn't ruled out.** Times and ties are as under "The bypass". Its ends are wider than the gap only if that's quicker. | `bypass_time`, `repair` |
-| **The sentences on a bypass's lanes and lids name each end that's in a lane,** wherever she stands. That the page and the report show them is only tested. | `words` |
-| **The verdict is "No" exactly when the search has ended, spares are listed, and every one has failed inside the gap.** | `repair`, `words` |
+| **The sentences on a bypass's lanes and lids name each end that's in a lane,** wherever she stands. That the page and the report show them is only tested. | `instructions` |
+| **The verdict is "No" exactly when the search has ended, spares are listed, and every one has failed inside the gap.** | `repair`, `instructions` |
 | **Recording a spare's test never clears a span, or changes which box is requested.** | `job_edits` |
 | **A spare that's added is listed until it's taken off,** and no wire is listed that wasn't added. Retyping a name in another case never makes a second wire of it. | `job`, `job_edits` |
 | **Removing a box never changes the length of cable between two places that remain, and never loses a hazard.** Its two spans become one, with their lengths added and each hazard that either had. It's refused exactly when that length would pass 99,999, and then nothing changes. | `span`, `cable`, `job_edits` |
@@ -130,7 +130,7 @@ A span is *suspect* until a result clears it. The *gap* runs between the nearest
 
 ## The code
 
-The rules are in the files above, with `stretch`, `survey` and `least_cost`. `quantity` reads the numbers that she types, `session` holds the saved job, `words` and `report` put it into sentences, `spare_entry` holds the spare's test that she's entering, and `app` is the top of the views.
+The rules are in the files above, with `stretch`, `survey` and `least_cost`. `quantity` reads the numbers that she types, `session` holds the saved job, `words`, `instructions` and `report` put it into sentences, `spare_entry` holds the spare's test that she's entering, and `app` is the top of the views.
 
 The page uses Stet's look, data table, sortable list, tabs, dialogs, menus, toasts, tooltips, MultiSelect, icons and undo. It leaves out two parts that might have fitted:
 

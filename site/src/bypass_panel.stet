@@ -1,6 +1,7 @@
 // Says whether a spare wire can bypass the fault, and asks for the tests that would settle it.
 import ./bypass { Condition, SpareTest, condition }
 import ./cable { Place, RoadBox }
+import ./instructions
 import ./job { Job, Repair, SpareResult }
 import ./session
 import ./spare_entry { Entry }
@@ -34,10 +35,10 @@ view Proposal(job: Job, repair: Repair) {
   }
 
   <div class="proposal">
-    if job.results.is_empty() and job.spare_results.is_empty() {
-      <p class="alert warning">"First disconnect the cable, and prove it dead."</p>
+    if instructions.first_warning_for_spare(job) is some(warning) {
+      <p class="alert warning">{warning}</p>
     }
-    if words.warning_before_bypass(job, repair) is some(warning) {
+    if instructions.reconnection_warning_for_spare(job, repair) is some(warning) {
       <p class="alert warning" role="alert">{warning}</p>
     }
     <VerdictCard job={job} repair={repair}/>
@@ -74,40 +75,21 @@ view WhyWider(job: Job, repair: Repair) {
 }
 
 view VerdictCard(job: Job, repair: Repair) {
-  (from, to) =
-    (words.place(job.cable, repair.ends().from), words.place(job.cable, repair.ends().to))
-
   <div
     class="verdict"
     class.yes={repair.is_proven()}
     class.no={repair.verdict is :impossible}
     role="status"
   >
-    <strong>{words.verdict(job, repair)}</strong>
+    <strong>{instructions.verdict(job, repair)}</strong>
     if repair.verdict is :proposed(offer) {
       <p>
-        <span class="time">{words.bypass_time(offer)}</span>" "
-        <span class="obstacles">{words.obstacles(job, offer.ends)}</span>
+        <span class="time">{instructions.bypass_time(offer)}</span>" "
+        <span class="obstacles">{instructions.obstacles(job, offer.ends)}</span>
       </p>
     }
-    if words.caveat(repair) is some(caveat) { <p>{caveat}</p> }
-    <p>
-      match repair.verdict {
-        :proposed(offer)
-          if offer.is_proven => "Splice it in at {from} and at {to}. Leave the broken length disconnected, take off the straps, reconnect the cable, and try the button."
-        :proposed(_) => {
-          "Strap it to ground at one end, and meter it from the other. "
-          "It's good if it reads continuous, and then open once the strap is off."
-        }
-        :list_spares if repair.is_searching => "List the cable's spare wires."
-        :list_spares => {
-          "List the cable's spare wires. "
-          "If it has none, repair or replace the cable {words.repair_extent(job.cable, repair.fault)}."
-        }
-        :find_span_first => "A shorter bypass may yet work."
-        :impossible => "Repair or replace the cable {words.repair_extent(job.cable, repair.fault)}."
-      }
-    </p>
+    if instructions.caveat(repair) is some(caveat) { <p>{caveat}</p> }
+    <p>{instructions.next_action(job.cable, repair)}</p>
   </div>
 }
 

@@ -1,12 +1,10 @@
 // Reports results that one break can't explain, and suggests what to check.
+import ./instructions
 import ./job { Job }
 import ./readings { Conflict }
 import ./words
 
 pub view ConflictCard(job: Job, conflict: Conflict) {
-  // The checks would have her meter and splice again at the boxes that she has tested.
-  live has_tested_in_lane = job.readings().any(it => job.cable.box_at(it.box)?.access == :in_lane)
-
   <section class="panel advice conflict">
     <hgroup>
       <p class="eyebrow">"Stop and check"</p>
@@ -36,8 +34,8 @@ pub view ConflictCard(job: Job, conflict: Conflict) {
         }
       }
     </ul>
-    if job.cable.has_no_closures and @has_tested_in_lane {
-      <p><strong>"Leave any box in a lane out of these checks today."</strong></p>
+    if instructions.lane_warning_for_conflict(job) is some(warning) {
+      <p><strong>{warning}</strong></p>
     }
     <p>"If a result was wrong, remove it under Results, and the search goes on."</p>
   </section>

@@ -1,4 +1,5 @@
 // The job in plain text, to paste into a work order or to hand to the next shift.
+import ./instructions
 import ./job { Job }
 import ./words
 
@@ -12,7 +13,7 @@ fn findings(job: Job) -> List<Text?> {
   match job.step() {
     :test_next(candidates) => [
       "Still suspect {words.between(job.cable, job.suspects())}.",
-      words.warning_before_test(job),
+      instructions.reconnection_warning_at_box(job),
       "Test next: {words.title(job.cable, candidates[0].box)}",
     ]
     :found(fault) => ["{words.finding(job, fault)}.", "{words.extent(job.cable, fault)}."]
@@ -23,11 +24,15 @@ fn findings(job: Job) -> List<Text?> {
 fn bypass(job: Job) -> List<Text?> {
   repair = job.current_repair() else return []
   var lines: List<Text?> = [
-    words.warning_before_bypass(job, repair),
-    "Bypass: {words.verdict(job, repair)}",
+    instructions.reconnection_warning_for_spare(job, repair),
+    "Bypass: {instructions.verdict(job, repair)}",
   ]
   if repair.verdict is :proposed(offer) {
-    lines += [words.bypass_time(offer), words.obstacles(job, offer.ends), words.caveat(repair)]
+    lines += [
+      instructions.bypass_time(offer),
+      instructions.obstacles(job, offer.ends),
+      instructions.caveat(repair),
+    ]
   }
 
   lines

@@ -2,6 +2,7 @@
 import icons { Icon }
 import widgets/menus
 import ./cable { RoadBox }
+import ./instructions
 import ./job { BoxResult, Job }
 import ./planner { Candidate }
 import ./reading_form { ReadingForm }
@@ -12,7 +13,7 @@ pub view RequestCard(job: Job, best: Candidate) {
   box = job.cable.box_at(best.box) else return
 
   <section class="panel advice">
-    if words.warning_before_test(job) is some(warning) {
+    if instructions.reconnection_warning_at_box(job) is some(warning) {
       <p class="alert warning" role="alert">{warning}</p>
     }
     <hgroup aria-live="polite">
@@ -20,10 +21,8 @@ pub view RequestCard(job: Job, best: Candidate) {
       <h2 id="advice" tabindex="-1">{words.title(job.cable, best.box)}</h2>
     </hgroup>
     <Costs job={job} best={best} box={box}/>
-    if job.results.is_empty() {
-      <p class="alert warning">
-        "First disconnect the cable, prove it dead, and strap the button's wire to ground at both ends."
-      </p>
+    if instructions.first_warning_at_box(job) is some(warning) {
+      <p class="alert warning">{warning}</p>
     }
     <p>"At the box, part the wire's splice, meter each half to ground, and join it again."</p>
     <ReadingForm key={box.id} box_id={box.id} on.record={record(value)}>

@@ -1,7 +1,8 @@
-// How the page names places and writes its figures.
+// How the page and the report name places, write figures, and describe the results and the fault.
+// The safety advice and the bypass's verdict are in instructions.stet.
 import ./bypass { SpareTest }
 import ./cable { Cable }
-import ./job { Job, Offer, Repair }
+import ./job { Job }
 import ./readings { Conflict, Reading, suspects }
 import ./span { Unit }
 import ./stretch { Stretch }
@@ -83,82 +84,6 @@ pub fn extent(cable: Cable, fault: Stretch) -> Text {
 
 pub fn spare_test(cable: Cable, taken: SpareTest) -> Text {
   "{if taken.is_good { "Good" } else { "Failed" }} {between(cable, taken.over)}"
-}
-
-pub fn verdict(job: Job, repair: Repair) -> Text {
-  claim result.starts_with("No.") == (repair.verdict is :impossible)
-
-  ends = between(job.cable, repair.ends())
-  match repair.verdict {
-    :proposed(offer) if offer.is_proven => "Yes. {offer.wire} tested good {ends}."
-    :proposed(offer) => "Not known yet. Test {offer.wire} {ends}."
-    :list_spares => "Not known yet. No spare wire is listed."
-    :find_span_first => "Not known yet. Find the faulty span first."
-    :impossible => "No. Every spare has failed {ends}."
-  }
-}
-
-pub fn bypass_time(offer: Offer) -> Text {
-  time = minutes(offer.seconds)
-  if offer.is_proven { "About {time}." } else { "About {time} if the spare passes." }
-}
-
-// A bypass that works can hide that the cable's fault is still to be traced.
-pub fn caveat(repair: Repair) -> Text? {
-  if repair.is_searching and repair.is_proven() {
-    "The faulty span hasn't been found."
-  } else {
-    none
-  }
-}
-
-// Any spare that has passed may be in use by now, even if its test is doubted or it isn't listed.
-pub fn warning_before_test(job: Job) -> Text? {
-  if not job.spare_results.any(it => it.is_good) { return none }
-  "If the cable has been reconnected, first disconnect it and prove it dead. Before a test at a box, take out any bypass and put the straps back."
-}
-
-// While the search goes on, the warning has already come with the box that's requested.
-pub fn warning_before_bypass(job: Job, repair: Repair) -> Text? {
-  if repair.is_searching or not repair.needs_spare_test() { return none }
-  warning_before_test(job)
-}
-
-// What has to be done before she can splice at the two ends.
-pub fn obstacles(job: Job, ends: Stretch) -> Text {
-  // The harm would be to send one worker to a box in a lane.
-  claim every end in [ends.from, ends.to] {
-    if job.cable.box_at(end)?.access == :in_lane {
-      result.contains("There's a lane to close at box {end}.")
-        or result.contains("Box {end} is in a lane, and this time assumes that it's still closed.")
-    }
-  }
-
-  sentences = [ends.from, ends.to].filter_map(end => obstacle(job, end))
-  if sentences.is_empty() {
-    "There's no lane to close or lid to free."
-  } else {
-    sentences.join(" ")
-  }
-}
-
-fn obstacle(job: Job, end: Size) -> Text? {
-  box = try job.cable.box_at(end)
-  match (box.access, job.is_open(end)) {
-    (:in_lane, false) => "There's a lane to close at box {end}."
-    // She's at that box and has tested it, but that may have been yesterday.
-    (:in_lane, true) => "Box {end} is in a lane, and this time assumes that it's still closed."
-    (:buried, false) => "There's a lid to free at box {end}."
-    (:buried, true) | (:sidewalk, _) => none
-  }
-}
-
-// Unlike a bypass, a repair doesn't go past a box that can't be reached. It waits for it.
-pub fn repair_extent(cable: Cable, fault: Stretch) -> Text {
-  ends = "from {place(cable, fault.from)} to {place(cable, fault.to)}"
-  awaited = [fault.from, fault.to].filter(end => not cable.can_reach(end))
-  if awaited.is_empty() { return ends }
-  "{ends}, once {awaited.map(end => place(cable, end)).join(" and ")} can be reached"
 }
 
 pub fn minutes(seconds: Int) -> Text {
