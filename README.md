@@ -130,7 +130,7 @@ A span is *suspect* until a result clears it. The *gap* runs between the nearest
 
 ## The code
 
-The rules are in the files above, with `stretch`, `survey` and `least_cost`. `quantity` reads the numbers that she types, `session` holds the saved job, `words`, `instructions` and `report` put it into sentences, `spare_entry` holds the spare's test that she's entering, and `app` is the top of the views.
+The rules are in the files above, with `stretch`, `survey` and `least_cost`. `quantity` reads the numbers that she types, `session` holds the saved job, `words`, `instructions` and `report` put it into sentences, `spare_form` holds the spare's test that she's entering, and `app` is the top of the views.
 
 The page uses Stet's look, data table, sortable list, tabs, dialogs, menus, toasts, tooltips, MultiSelect, icons and undo. It leaves out two parts that might have fitted:
 

@@ -1,12 +1,10 @@
 // Says whether a spare wire can bypass the fault, and asks for the tests that would settle it.
-import ./bypass { Condition, SpareTest, condition }
-import ./cable { Place, RoadBox }
+import ./bypass { Condition, condition }
+import ./cable { RoadBox }
 import ./instructions
-import ./job { Job, Repair, SpareResult }
-import ./session
-import ./spare_entry { Entry }
+import ./job { Job, Repair }
+import ./spare_form { SpareForm }
 import ./spares_field { SparesField }
-import ./stretch { Stretch }
 import ./words
 
 // There's a requested box just while the search goes on.
@@ -99,85 +97,4 @@ view ConditionBadge(wire: Str, found: Condition) {
     :failed => <span class="badge danger">"{wire}: failed"</span>
     :unproven => <span class="badge">"{wire}: not proven"</span>
   }
-}
-
-view SpareForm(job: Job, suggested: Str, ends: Stretch, gap: Stretch) {
-  // The form follows the suggestion only until she changes it. After that, following it would
-  // record her outcome for a wire or a stretch that she didn't test.
-  live entry = spare_entry.own else Entry {
-    wire: suggested,
-    from: job.cable.place_at(ends.from),
-    to: job.cable.place_at(ends.to),
-  }
-
-  live from = job.cable.point_of(@entry.from) else panic("an entry's ends are on the cable")
-  live to = job.cable.point_of(@entry.to) else panic("an entry's ends are on the cable")
-
-  fn record() {
-    is_good = (@entry.outcome else return) == :good
-    measured = SpareResult { wire: @entry.wire, from: @entry.from, to: @entry.to, is_good }
-    spare_entry.clear()
-    session.change(it => it.record_spare(measured))
-    Window.focus("bypass")
-  }
-
-  <form on.submit={record()}>
-    <label>
-      "Spare"
-      <select value={@entry.wire} on.change={spare_entry.set(Entry { ..@entry, wire: value })}>
-        for spare in job.spares { <option value={spare}>{spare}</option> }
-      </select>
-    </label>
-    <label>
-      "Outcome"
-      <select
-        value={@entry.outcome}
-        on.change={spare_entry.set(Entry { ..@entry, outcome: value })}
-      >
-        <option value="">"Choose one"</option>
-        <option value="good">"Good"</option>
-        <option value="failed">"Failed"</option>
-      </select>
-    </label>
-    <EndField
-      label="Tested from"
-      job={job}
-      point={@from}
-      on.change={spare_entry.set(Entry { ..@entry, from: value })}
-    />
-    <EndField
-      label="Tested to"
-      job={job}
-      point={@to}
-      on.change={spare_entry.set(Entry { ..@entry, to: value })}
-    />
-    <div class="row">
-      <button class="primary" disabled={@entry.outcome is none or @from == @to}>
-        "Record spare"
-      </button>
-      <span class="read-back" role="status">
-        if @entry.outcome is some(outcome) and @from != @to {
-          over = Stretch { from: min(@from, @to), to: max(@from, @to) }
-          taken = SpareTest { wire: @entry.wire, over, is_good: outcome == :good }
-          "{taken.wire}: {words.spare_test(job.cable, taken)}"
-        }
-      </span>
-      if @from == @to {
-        <small class="danger">"Choose two different places."</small>
-      } else if min(@from, @to) > gap.from or max(@from, @to) < gap.to {
-        <small class="warning">"That doesn't cover the whole gap."</small>
-      }
-    </div>
-  </form>
-}
-
-view EndField(label: Str, job: Job, point: Size, on.change: Place) {
-  <label>
-    {label}
-    <select value={point} on.change={on.change(job.cable.place_at(value))}>
-      for choice in 0..=job.cable.span_count() if job.cable.can_reach(choice) {
-        <option value="{choice}">{words.title(job.cable, choice)}</option>
-      }
-    </select>
-  </label>
 }
