@@ -1,5 +1,5 @@
 import test_tabs { BrowserTab, css, open_tab }
-import ./steps { advice, chances, find_the_break }
+import ./steps { advice, chances, find_the_break, result_titles }
 
 with test_tabs
 
@@ -116,7 +116,7 @@ test "a double click removes one result or one box, and not two" {
   tab = open_tab("/")
   find_the_break(tab)
   tab.double_click("Remove result 1")
-  expect tab.texts(css(".results strong")) == ["Box 7 · Bakery"]
+  expect result_titles(tab) == ["Box 7 · Bakery"]
   tab.click("Describe the cable")
   tab.double_click("Remove box 2")
   expect chances(tab) == "- - - - - - 34% 4% 14% 42% 5% 1%"
@@ -139,7 +139,7 @@ test "a box can be skipped, and a result recorded and removed, with only a keybo
     tab_to_and_press(tab, target)
   }
 
-  expect tab.texts(css(".results strong")) == ["Box 7 · Bakery"]
+  expect result_titles(tab) == ["Box 7 · Bakery"]
   for target in ["Reachable now: box 8", "Remove result 1"] { tab_to_and_press(tab, target) }
-  expect tab.count(css(".results strong")) == 0 and tab.count(css(".unreachable")) == 0
+  expect result_titles(tab) == [] and tab.count(css(".unreachable")) == 0
 }

@@ -3,8 +3,8 @@ import random
 import test_tabs { BrowserTab, css, open_tab }
 import ./job { Job }
 import ./steps {
-  advice, chances, find_the_break, lengths, move_box, notices, record, record_at, record_spare,
-  verdict,
+  advice, badges, chances, find_the_break, lengths, move_box, notices, record, record_at,
+  record_spare, report, time_to_finish, toggle_unreachable, verdict,
 }
 
 with test_tabs
@@ -49,8 +49,7 @@ test "a box's name, access and reachability all reach the advice" {
 test "a removed box takes its result along, and a new box doesn't inherit it" {
   tab = open_tab("/")
   record_at(tab, "Box 12 · School crossing", "continuous", "open")
-  tab.click("Describe the cable")
-  tab.click("Remove box 12")
+  steps.remove_box(tab, 12)
   tab.type("Landmark of the next box", "Gym")
   tab.click("Add a box")
   expect tab.value("Landmark of box 12") == "Gym" and tab.value("Landmark of the next box") == ""
@@ -74,7 +73,7 @@ test "removing a box joins the spans on either side, and one Undo parts them aga
 
   expect chances(tab) == "1% 3% 14% 4% 3% 1% 2% 28% 10% 30% 4% 1%"
   tab.click("Find the break")
-  expect advice(tab) == "Box 7 · Bakery" and tab.texts(css(".costs dt + dd"))[2] == "38 min"
+  expect advice(tab) == "Box 7 · Bakery" and time_to_finish(tab) == "38 min"
 
   tab.click("Undo")
   tab.click("Describe the cable")
@@ -111,9 +110,8 @@ test "a break in a joined span is reported with its whole length" {
 
   record_at(tab, "Box 8 · Depot driveway", "open", "continuous")
   extent = "Box 7 · Bakery → Box 8 · Depot driveway, 105 m of cable"
-  tab.click("Copy a report")
-  expect tab.is_visible(extent) and tab.copied() is some(copied) and copied.contains(extent)
-  expect tab.texts(css(".conditions .badge")) == ["Orange: failed", "Blue: not proven"]
+  expect tab.is_visible(extent) and report(tab).contains(extent)
+  expect badges(tab) == ["Orange: failed", "Blue: not proven"]
   expect verdict(tab) == "Not known yet. Test Blue between box 7 and box 8."
 }
 
@@ -166,9 +164,7 @@ test "a bypass is withdrawn when a box at its end becomes unreachable" {
   tab = open_tab("/")
   find_the_break(tab)
   record_spare(tab, "Good")
-  tab.click("Describe the cable")
-  tab.click("Unreachable: box 7")
-  tab.click("Find the break")
+  toggle_unreachable(tab, 7)
   expect advice(tab) == "The break is between box 7 and box 8"
   expect verdict(tab) == "Not known yet. Test Orange between box 5 and box 8."
 }
@@ -182,10 +178,9 @@ test "removing a box doesn't turn a spare that failed into a bypass" {
   tab.type("Tested to", "Button")
   record_spare(tab, "Good")
   record_at(tab, "Box 9 · Depot driveway", "open", "continuous")
-  tab.click("Describe the cable")
-  tab.click("Remove box 8")
+  steps.remove_box(tab, 8)
   tab.click("Find the break")
-  expect tab.texts(css(".conditions .badge")) == ["Orange: failed", "Blue: not proven"]
+  expect badges(tab) == ["Orange: failed", "Blue: not proven"]
   expect verdict(tab) == "Not known yet. Test Blue between box 7 and box 8."
 }
 

@@ -1,7 +1,8 @@
 import test_tabs { BrowserTab, css, open_tab }
 import ./steps {
-  bypass_time, entered, find_the_break, narrow, record, record_at, record_spare, record_spare_over,
-  remove_box, set_minutes, skip, start_job, toggle_unreachable, verdict,
+  badges, bypass_time, entered, find_by_the_lane, find_the_break, narrow, record, record_at,
+  record_spare, record_spare_over, remove_box, report, result_titles, set_minutes, skip, start_job,
+  toggle_unreachable, verdict,
 }
 
 with test_tabs
@@ -16,7 +17,7 @@ test "the spares are requested in turn, until one tests good" {
   record_spare(tab, "Good")
   expect verdict(tab) == "Yes. Blue tested good between box 7 and box 8."
   expect tab.has_text(css(".verdict"), "Splice it in at box 7 and at box 8.")
-  expect tab.texts(css(".conditions .badge")) == ["Orange: failed", "Blue: good"]
+  expect badges(tab) == ["Orange: failed", "Blue: good"]
 
   tab.click("Remove spare test 2")
   record_spare(tab, "Failed")
@@ -27,9 +28,8 @@ test "with no spare listed, she's asked to list them, and isn't told No" {
   tab = open_tab("/")
   start_job(tab, 1)
   record(tab, "open", "continuous")
-  tab.click("Copy a report")
   expect verdict(tab) == "Not known yet. No spare wire is listed."
-  expect tab.copied() is some(copied) and copied.contains("\nBypass: {verdict(tab)}\n")
+  expect report(tab).contains("\nBypass: {verdict(tab)}\n")
   expect tab.texts(css(".verdict p")) == [
     "List the cable's spare wires. If it has none, repair or replace the cable from the cabinet to box 1.",
   ]
@@ -70,8 +70,7 @@ test "a contradiction that takes three tests to show doesn't cast doubt on a spa
 
 test "a spare's test needs two different places that can be reached" {
   tab = open_tab("/")
-  record(tab, "continuous", "open")
-  record(tab, "open", "continuous")
+  narrow(tab)
   skip(tab)
   expect verdict(tab) == "Not known yet. Test Orange between box 8 and box 10."
   expect tab.count(css(".bypass option[value='8']")) == 2
@@ -90,7 +89,7 @@ test "while a box at the gap's end is unreachable, a failure stands and a good t
   record_spare(tab, "Good")
   toggle_unreachable(tab, box)
   tab.reload()
-  expect tab.texts(css(".conditions .badge")) == ["Orange: failed", "Blue: not proven"]
+  expect badges(tab) == ["Orange: failed", "Blue: not proven"]
   expect verdict(tab) == "Not known yet. Test Blue between {ends}."
   expect tab.texts(css(".results li span"))[2..]
     == ["Failed between box 7 and box 8", "Good between box 7 and box 8"]
@@ -180,8 +179,7 @@ fn read_back(tab: BrowserTab) -> Text { tab.texts(css(".read-back")).join("") }
 
 test "the form reads back what it will record, once it has an outcome and two places" {
   tab = open_tab("/")
-  narrow(tab)
-  record(tab, "open", "continuous")
+  find_by_the_lane(tab)
   expect read_back(tab) == ""
   tab.type("You are at", "Box 8 · New hydrant")
   tab.type("Outcome", "Good")
@@ -201,7 +199,7 @@ test "what's read back is what's recorded, though the boxes are renumbered meanw
   remove_box(open_tab("/"), 5)
   expect read_back(tab) == "Blue: Failed between box 3 and box 9"
   tab.click("Record spare")
-  expect tab.texts(css(".results strong")).last() == "Spare: Blue"
+  expect result_titles(tab).last() == "Spare: Blue"
   expect tab.texts(css(".results li span")).last() == "Failed between box 3 and box 9"
   expect read_back(tab) == ""
 }

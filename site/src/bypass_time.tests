@@ -3,8 +3,8 @@ import ./cable { Access, Timings }
 import ./job { Job }
 import ./small_jobs { show, suspecting, test_spare }
 import ./steps {
-  bypass_time, find_by_the_lane, find_the_break, narrow, obstacles, record, record_spare, report,
-  set_minutes, start_job,
+  bypass_time, find_by_the_lane, find_the_break, obstacles, record, record_spare, report,
+  set_access, set_minutes, start_job,
 }
 
 with test_tabs
@@ -13,8 +13,7 @@ const still_closed = "Box 9 is in a lane, and this time assumes that it's still 
 
 test "a bypass takes a test and a walk less once it's proven, and has no time if there's none" {
   tab = open_tab("/")
-  narrow(tab)
-  record(tab, "open", "continuous")
+  find_by_the_lane(tab)
 
   // That's 45 seconds each way, two splices and a test. Box 9 is in a lane, but it's open.
   expect bypass_time(tab) == "About 28 min if the spare passes."
@@ -35,9 +34,8 @@ test "each end's lid or lane is counted, unless she's at that box and has tested
   tab.click("Describe the cable")
   tab.type("Spare wires in the cable", "Red,")
   for end in ["box 1", "the button"] { tab.type("Length before {end}", "3000") }
-  tab.type("Access to box 1", "Buried or stuck lid")
-  tab.type("Access to box 2", "In a traffic lane")
-  tab.click("Find the break")
+  set_access(tab, 1, "Buried or stuck lid")
+  set_access(tab, 2, "In a traffic lane")
   record(tab, "continuous", "open")
   record(tab, "open", "continuous")
   expect obstacles(tab)
@@ -66,9 +64,7 @@ test "the page and the report say that an end is in a lane, even while she's at 
   tab.type("You are at", "Box 9 · Depot driveway")
   expect_both_to_say(tab, "About 21 min.", still_closed)
 
-  tab.click("Describe the cable")
-  tab.type("Access to box 8", "Buried or stuck lid")
-  tab.click("Find the break")
+  set_access(tab, 8, "Buried or stuck lid")
   expect_both_to_say(tab, "About 31 min.", "There's a lid to free at box 8. {still_closed}")
 }
 

@@ -1,14 +1,14 @@
 import test_tabs { css, open_tab }
 import ./steps {
-  advice, bypass_time, find_the_break, lengths, notices, record, record_spare, start_job, verdict,
+  advice, badges, bypass_time, find_the_break, lengths, narrow, notices, record_spare,
+  request_times, result_titles, set_access, start_job, verdict,
 }
 
 with test_tabs
 
 test "the timings and the unit reach the advice" {
   tab = open_tab("/")
-  record(tab, "continuous", "open")
-  record(tab, "open", "continuous")
+  narrow(tab)
   tab.type("You are at", "Cabinet")
   tab.click("Describe the cable")
   tab.type("Minutes to test at a box", "4")
@@ -16,13 +16,12 @@ test "the timings and the unit reach the advice" {
   tab.type("Extra minutes to free a lid", "13")
   tab.type("Walking pace", "Slow, 40 m a minute")
   tab.click("Find the break")
-  expect tab.texts(css(".costs dt + dd")) == ["9 min", "44 min", "53 min"]
+  expect request_times(tab) == ["9 min", "44 min", "53 min"]
 
   tab.click("Describe the cable")
   tab.type("The lengths are in", "feet")
-  tab.type("Access to box 9", "Buried or stuck lid")
-  tab.click("Find the break")
-  expect tab.texts(css(".costs dt + dd")) == ["3 min", "17 min", "20 min"]
+  set_access(tab, 9, "Buried or stuck lid")
+  expect request_times(tab) == ["3 min", "17 min", "20 min"]
   expect tab.is_visible("365 ft toward the button") and tab.is_visible("free the lid first")
 }
 
@@ -35,8 +34,7 @@ test "a spare that's found later can be added beside the verdict, and only once"
     tab.press("enter")
   }
 
-  expect tab.texts(css(".conditions .badge"))
-    == ["Orange: failed", "Blue: failed", "Core 7: not proven"]
+  expect badges(tab) == ["Orange: failed", "Blue: failed", "Core 7: not proven"]
   expect verdict(tab) == "Not known yet. Test Core 7 between box 7 and box 8."
 }
 
@@ -55,7 +53,7 @@ test "minutes that are refused get the range, and the old time stands" {
   tab.type("Minutes to test at a box", "-1")
   tab.click("Find the break")
   expect tab.has_text(css("body"), "Minutes to test at a box: Enter whole minutes from 0 to 999.")
-  expect tab.texts(css(".costs dt + dd"))[1] == "6 min"
+  expect request_times(tab)[1] == "6 min"
 }
 
 const splicing = "Minutes to splice a spare at one end"
@@ -85,7 +83,7 @@ test "an older job takes 10 minutes to splice, and a new time outlasts a reload 
   tab = open_tab("/")
   tab.store(:unsent, "job", saved_without_splicing.join(""))
   tab.reload()
-  expect tab.texts(css(".results strong")) == ["Box 8 · New hydrant", "Box 10 · Creek culvert"]
+  expect result_titles(tab) == ["Box 8 · New hydrant", "Box 10 · Creek culvert"]
   expect bypass_time(tab) == "About 29 min if the spare passes."
   tab.click("Describe the cable")
   expect tab.value(splicing) == "10"

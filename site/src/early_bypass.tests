@@ -1,8 +1,8 @@
 // The bypass that's offered while a test is still requested.
 import test_tabs { BrowserTab, css, open_tab }
 import ./steps {
-  advice, bypass_time, chances, narrow, record, record_spare, report, skip, toggle_unreachable,
-  verdict,
+  advice, bypass_time, chances, narrow, record, record_spare, report, request_times, set_access,
+  skip, time_to_finish, toggle_unreachable, verdict,
 }
 
 with test_tabs
@@ -12,12 +12,12 @@ const not_found = "The faulty span hasn't been found."
 fn is_open(tab: BrowserTab) -> Bool { tab.is_visible(css(".verdict")) }
 
 fn request(tab: BrowserTab) -> (Text, List<Text>, Text) {
-  (advice(tab), tab.texts(css(".costs dt + dd")), chances(tab))
+  (advice(tab), request_times(tab), chances(tab))
 }
 
 test "a bypass of the whole cable is offered from the start, folded shut" {
   tab = open_tab("/")
-  expect advice(tab) == "Box 8 · New hydrant" and request(tab).1[2] == "32 min"
+  expect advice(tab) == "Box 8 · New hydrant" and time_to_finish(tab) == "32 min"
   expect not is_open(tab)
   tab.click("Bypass it now?")
   expect verdict(tab) == "Not known yet. Test Orange between the cabinet and the button."
@@ -99,9 +99,7 @@ test "it's open by itself just for a box in a lane or under a buried lid, or for
   access = each("In the sidewalk", "Buried or stuck lid", "In a traffic lane")
   tab = open_tab("/")
   narrow(tab)
-  tab.click("Describe the cable")
-  tab.type("Access to box 9", access)
-  tab.click("Find the break")
+  set_access(tab, 9, access)
   expect is_open(tab) == (access != "In the sidewalk")
 
   if not is_open(tab) { tab.click("Bypass it now?") }
@@ -114,9 +112,7 @@ test "it opens again for the next slow box, though she shut it for the last" {
   tab = open_tab("/")
   record(tab, "continuous", "open")
   for number in [10, 12] { toggle_unreachable(tab, number) }
-  tab.click("Describe the cable")
-  tab.type("Access to box 11", "In a traffic lane")
-  tab.click("Find the break")
+  set_access(tab, 11, "In a traffic lane")
   expect is_open(tab)
   tab.click("Bypass it now?")
   expect advice(tab) == "Box 9 · Depot driveway" and not is_open(tab)

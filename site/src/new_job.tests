@@ -1,5 +1,5 @@
 import test_tabs { css, open_tab }
-import ./steps { advice, chances, record, set_minutes, skip, start_job, verdict }
+import ./steps { advice, chances, record, remove_box, set_minutes, skip, start_job, verdict }
 
 with test_tabs
 
@@ -47,8 +47,7 @@ test "with no box to test, the page doesn't claim to have found a break" {
   skip(tab)
   expect advice(tab) == "Any break is between the cabinet and the button"
   expect verdict(tab) == "Not known yet. No spare wire is listed."
-  tab.click("Describe the cable")
-  tab.click("Remove box 1")
+  remove_box(tab, 1)
   expect chances(tab) == "100%"
 }
 

@@ -1,8 +1,9 @@
 // A day on which no lane can be closed. In the example, boxes 6 and 9 are in lanes.
 import test_tabs { BrowserTab, css, open_tab }
 import ./steps {
-  advice, bypass_time, chances, narrow, record, record_at, record_spare, record_spare_over,
-  set_minutes, start_job, toggle_unreachable, verdict,
+  advice, bypass_time, chances, find_by_the_lane, narrow, record_at, record_spare,
+  record_spare_over, set_access, set_minutes, start_job, time_to_finish, toggle_unreachable,
+  verdict,
 }
 
 with test_tabs
@@ -11,17 +12,9 @@ const no_closures = "No lane closures today"
 
 fn note(tab: BrowserTab) -> Text { tab.texts(css(".left-out")).join("") }
 
-fn request(tab: BrowserTab) -> (Text, Text) { (advice(tab), tab.texts(css(".costs dt + dd"))[2]) }
-
 fn drawn_unreachable(tab: BrowserTab) -> List<Text> { tab.texts(css(".unreachable .pit")) }
 
 fn reopen_buttons(tab: BrowserTab) -> Int { tab.count(css("button", text: "Reachable now")) }
-
-fn set_access(tab: BrowserTab, number: Int, access: Str) {
-  tab.click("Describe the cable")
-  tab.type("Access to box {number}", access)
-  tab.click("Find the break")
-}
 
 // How often the box is under "Why this box?", at a spare's ends, and in the dialog for another box.
 fn offers(tab: BrowserTab, title: Str) -> List<Int> {
@@ -40,13 +33,13 @@ test "the boxes in lanes are left out while it's ticked, and come back when it i
 
   tab.click(no_closures)
   expect note(tab) == "Leaves out 2 boxes in lanes."
-  expect request(tab) == ("Box 8 · New hydrant", "27 min")
+  expect advice(tab) == "Box 8 · New hydrant" and time_to_finish(tab) == "27 min"
   expect drawn_unreachable(tab) == ["6", "9"] and reopen_buttons(tab) == 0
   for title in in_lanes { expect offers(tab, title) == [0, 0, 0] }
   expect offers(tab, "Box 4 · Library lawn") == [1, 2, 1]
 
   tab.click(no_closures)
-  expect request(tab) == ("Box 8 · New hydrant", "32 min")
+  expect advice(tab) == "Box 8 · New hydrant" and time_to_finish(tab) == "32 min"
   expect note(tab) == "" and drawn_unreachable(tab) == []
   for title in in_lanes { expect offers(tab, title) == [1, 2, 1] }
 }
@@ -63,14 +56,13 @@ test "a search that only a box in a lane could narrow ends, and goes on once it'
   expect verdict(tab) == "No. Every spare has failed between box 8 and box 10."
 
   tab.click(no_closures)
-  expect request(tab) == ("Box 9 · Depot driveway", "32 min")
+  expect advice(tab) == "Box 9 · Depot driveway" and time_to_finish(tab) == "32 min"
   expect verdict(tab) == "Not known yet. Find the faulty span first."
 }
 
 test "a bypass to the box in a lane that she's at is withdrawn, and Undo brings it back" {
   tab = open_tab("/")
-  narrow(tab)
-  record(tab, "open", "continuous")
+  find_by_the_lane(tab)
   record_spare_over(tab, "Blue", "8", "9", "Good")
   expect verdict(tab) == "Yes. Blue tested good between box 8 and box 9."
   expect bypass_time(tab) == "About 21 min." and tab.count(css(".jumper")) == 1
@@ -96,7 +88,7 @@ test "a box that's moved into a lane is left out at once" {
   tab.click(no_closures)
   set_access(tab, 8, "In a traffic lane")
   expect note(tab) == "Leaves out 3 boxes in lanes."
-  expect request(tab) == ("Box 7 · Bakery", "25 min")
+  expect advice(tab) == "Box 7 · Bakery" and time_to_finish(tab) == "25 min"
 }
 
 test "a box comes back when it's no longer in a lane, and not when a closure takes no time" {
@@ -107,7 +99,7 @@ test "a box comes back when it's no longer in a lane, and not when a closure tak
   expect advice(tab) == "The break is between box 8 and box 10"
   set_access(tab, 9, "Buried or stuck lid")
   expect note(tab) == "Leaves out 1 box in a lane."
-  expect request(tab) == ("Box 9 · Depot driveway", "17 min")
+  expect advice(tab) == "Box 9 · Depot driveway" and time_to_finish(tab) == "17 min"
   set_access(tab, 6, "In the sidewalk")
   expect note(tab) == "No box is in a lane."
 }

@@ -1,7 +1,7 @@
 import test_tabs { BrowserTab, css, open_tab }
 import ./small_jobs { show, suspecting, test_spare }
 import ./steps {
-  advice, bypass_time, find_by_the_lane, obstacles, record_spare_over, set_minutes,
+  advice, badges, bypass_time, find_by_the_lane, obstacles, record_spare_over, set_minutes,
   toggle_unreachable, verdict,
 }
 
@@ -43,13 +43,13 @@ test "a proven bypass comes before a quicker one that isn't" {
   expect verdict(tab) == "Yes. Blue tested good between box 8 and box 9."
   expect bypass_time(tab) == "About 46 min."
     and obstacles(tab) == "There's a lane to close at box 9."
-  expect tab.texts(css(".conditions .badge")) == ["Orange: not proven", "Blue: good"]
+  expect badges(tab) == ["Orange: not proven", "Blue: good"]
 
   record_spare_over(tab, "Orange", "Cabinet", "Button", "Good")
   expect verdict(tab) == "Yes. Orange tested good between box 8 and box 10."
   expect bypass_time(tab) == "About 22 min."
   expect obstacles(tab) == "There's no lane to close or lid to free."
-  expect tab.texts(css(".conditions .badge")) == ["Orange: good", "Blue: not proven"]
+  expect badges(tab) == ["Orange: good", "Blue: not proven"]
   expect tab.has_text(css(".verdict"), "Splice it in at box 8 and at box 10.")
 }
 

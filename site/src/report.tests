@@ -1,6 +1,6 @@
 import test_tabs { open_tab }
 import ./steps {
-  advice, find_the_break, narrow, record, record_at, record_spare, skip, start_job,
+  advice, find_the_break, narrow, record, record_at, record_spare, report, skip, start_job,
   toggle_unreachable,
 }
 
@@ -10,8 +10,7 @@ test "the report of a finished job has the fault, the bypass and every test" {
   tab = open_tab("/")
   find_the_break(tab)
   record_spare(tab, "Good")
-  tab.click("Copy a report")
-  expect tab.copied() == """
+  expect report(tab) == """
     Cable fault: Harbor Road (an example)
     The break is between box 7 and box 8.
     Box 7 · Bakery → Box 8 · New hydrant, 60 m of cable.
@@ -28,8 +27,7 @@ test "the report of an unfinished job says where to go on" {
   tab = open_tab("/")
   record(tab, "continuous", "open")
   skip(tab)
-  tab.click("Copy a report")
-  expect tab.copied() == """
+  expect report(tab) == """
     Cable fault: Harbor Road (an example)
     Still suspect between box 8 and the button.
     Test next: Box 11 · Park gate
@@ -46,8 +44,7 @@ test "the report of a conflict says what it is, and still has a spare's failure"
   find_the_break(tab)
   record_spare(tab, "Failed")
   record_at(tab, "Box 2 · Pharmacy", "open", "continuous")
-  tab.click("Copy a report")
-  expect tab.copied() == """
+  expect report(tab) == """
     Cable fault: Harbor Road (an example)
     One break can't explain these results.
     One result puts the break before box 2, and another puts it beyond box 7.
@@ -64,8 +61,7 @@ test "a job that's finished with no box to test has a report too" {
   skip(tab)
   tab.type("Spare wires in the cable", "Core 7,")
   record_spare(tab, "Good")
-  tab.click("Copy a report")
-  expect tab.copied() == """
+  expect report(tab) == """
     Cable fault
     Any break is between the cabinet and the button.
     Cabinet → Button, 80 m of cable.
@@ -87,8 +83,7 @@ test "whatever the page advises, a report can be copied that says the same" {
     else => {}
   }
 
-  tab.click("Copy a report")
-  expect tab.copied() is some(copied) and copied.contains(advice(tab))
+  expect report(tab).contains(advice(tab))
 }
 
 test "the report names the boxes in lanes, and says why, just while no lane can be closed" {
@@ -103,8 +98,7 @@ test "the report names the boxes in lanes, and says why, just while no lane can 
     - Spare Blue: Failed between box 8 and box 10
     """
 
-  tab.click("Copy a report")
-  expect tab.copied() == """
+  expect report(tab) == """
     Cable fault: Harbor Road (an example)
     The break is between box 8 and box 10.
     Box 8 · New hydrant → Box 10 · Creek culvert, 95 m of cable.
@@ -116,8 +110,7 @@ test "the report names the boxes in lanes, and says why, just while no lane can 
     """
 
   tab.click("No lane closures today")
-  tab.click("Copy a report")
-  expect tab.copied() == """
+  expect report(tab) == """
     Cable fault: Harbor Road (an example)
     Still suspect between box 8 and box 10.
     Test next: Box 9 · Depot driveway
@@ -130,19 +123,16 @@ test "a box in a lane that's also marked is reported once" {
   tab = open_tab("/")
   toggle_unreachable(tab, 9)
   tab.click("No lane closures today")
-  tab.click("Copy a report")
-  expect tab.copied() is some(copied)
-    and copied.lines().filter(it => it.starts_with("-")) == [
-      "- Box 6 · Mill St turn lane: Unreachable",
-      "- Box 9 · Depot driveway: Unreachable",
-      "- No lane closures today",
-    ]
+  expect report(tab).lines().filter(it => it.starts_with("-")) == [
+    "- Box 6 · Mill St turn lane: Unreachable",
+    "- Box 9 · Depot driveway: Unreachable",
+    "- No lane closures today",
+  ]
 }
 
 test "the report says that no lane can be closed, even if no box is in one" {
   tab = open_tab("/")
   start_job(tab, 1)
   tab.click("No lane closures today")
-  tab.click("Copy a report")
-  expect tab.copied() is some(copied) and copied.ends_with("listed.\n- No lane closures today")
+  expect report(tab).ends_with("listed.\n- No lane closures today")
 }

@@ -1,6 +1,7 @@
 import test_tabs { css, open_tab }
 import ./steps {
-  advice, chances, record, record_at, remove_box, skip, start_job, toggle_unreachable,
+  advice, chances, record, record_at, remove_box, report, result_titles, skip, start_job,
+  toggle_unreachable,
 }
 
 with test_tabs
@@ -18,7 +19,7 @@ test "each result is listed with what it cleared, and removing one brings its sp
   ]
 
   tab.click("Remove result 1")
-  expect tab.texts(css(".results strong")) == ["Box 12 · School crossing", "Box 2 · Pharmacy"]
+  expect result_titles(tab) == ["Box 12 · School crossing", "Box 2 · Pharmacy"]
   expect chances(tab) == "- - 15% 4% 4% 1% 2% 26% 3% 11% 31% 4% -"
 }
 
@@ -40,7 +41,7 @@ test "the dialog offers no unreachable box, and forgets a test that's canceled" 
   tab.type("Tested at", "Box 2 · Pharmacy")
   tab.click("Toward the cabinet: open")
   tab.click("Cancel")
-  expect tab.count(css(".results strong")) == 0
+  expect result_titles(tab) == []
   tab.click("Record a test at another box")
   tab.type("Tested at", "Box 2 · Pharmacy")
   expect tab.count(css("[aria-pressed=true]")) == 0
@@ -53,10 +54,9 @@ test "a result at each of a dozen boxes is kept, counted, listed and reported" {
   for box in boxes { record_at(tab, box, "continuous", "open") }
   tab.reload()
   expect advice(tab) == "The break is between box 12 and the button"
-  expect tab.texts(css(".results strong")) == boxes
-  tab.click("Copy a report")
+  expect result_titles(tab) == boxes
   lines = boxes.map(box => "- {box}: Continuous to the cabinet, open to the button")
-  expect tab.copied() is some(copied) and copied.ends_with(lines.join("\n"))
+  expect report(tab).ends_with(lines.join("\n"))
 }
 
 test "the dialog asks for a reading just while the chosen box can be tested" {

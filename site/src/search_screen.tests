@@ -1,8 +1,8 @@
 // The expected times here come from a separate calculation, made with probabilities.
 import test_tabs { css, open_tab }
 import ./steps {
-  advice, bypass_time, chances, find_the_break, record, record_at, record_spare, skip, start_job,
-  verdict,
+  advice, bypass_time, chances, find_the_break, narrow, record, record_at, record_spare,
+  request_times, skip, start_job, time_to_finish, verdict,
 }
 
 with test_tabs
@@ -10,18 +10,18 @@ with test_tabs
 test "a search goes from box to box, and ends at the faulty span" {
   tab = open_tab("/")
   expect advice(tab) == "Box 8 · New hydrant"
-  expect tab.texts(css(".costs dt + dd")) == ["5 min", "6 min", "32 min"]
+  expect request_times(tab) == ["5 min", "6 min", "32 min"]
   expect tab.is_visible("320 m toward the button")
   expect tab.has_text(css(".advice"), "First disconnect the cable")
 
   record(tab, "continuous", "open")
   expect advice(tab) == "Box 10 · Creek culvert"
-  expect tab.texts(css(".costs dt + dd")) == ["2 min", "6 min", "22 min"]
+  expect request_times(tab) == ["2 min", "6 min", "22 min"]
   expect chances(tab) == "- - - - - - - - 6% 21% 63% 8% 1%"
 
   record(tab, "open", "continuous")
   expect advice(tab) == "Box 9 · Depot driveway"
-  expect tab.texts(css(".costs dt + dd")) == ["1 min", "31 min", "32 min"]
+  expect request_times(tab) == ["1 min", "31 min", "32 min"]
   expect tab.is_visible("50 m toward the cabinet") and tab.is_visible("close the lane first")
 
   record(tab, "continuous", "open")
@@ -49,7 +49,7 @@ test "on a phone, she's asked where she is above the request that it decides" {
   expect tab.bounding_box("You are at").y < tab.bounding_box(css(".eyebrow", text: "Test next")).y
   expect advice(tab) == "Box 8 · New hydrant"
   tab.type("You are at", "Button")
-  expect advice(tab) == "Box 10 · Creek culvert" and tab.texts(css(".costs dt + dd"))[2] == "30 min"
+  expect advice(tab) == "Box 10 · Creek culvert" and time_to_finish(tab) == "30 min"
 }
 
 test "where she is comes just above the advice, or beside its top, at any width and stage" {
@@ -85,8 +85,7 @@ test "an unreachable box is passed over, from wherever she found that out" {
 
 test "a search that an unreachable box cuts short goes on once it can be reached" {
   tab = open_tab("/")
-  record(tab, "continuous", "open")
-  record(tab, "open", "continuous")
+  narrow(tab)
   skip(tab)
   expect advice(tab) == "The break is between box 8 and box 10"
   expect tab.has_text(css(".fault"), "That's 2 spans.")

@@ -4,7 +4,10 @@ import json
 import test_tabs { BrowserTab, css, open_blank_tab, open_tab }
 import ./job { BoxResult, Job }
 import ./span { Span }
-import ./steps { advice, find_the_break, notices, record, record_at, record_spare, skip, start_job }
+import ./steps {
+  advice, badges, find_the_break, notices, record, record_at, record_spare, result_titles, skip,
+  start_job,
+}
 
 with test_tabs
 
@@ -25,8 +28,6 @@ fn steps_unheard(tab: BrowserTab, take_steps: fn(BrowserTab)) {
   tab.store(:unsent, "job", other.stored(:unsent, "job"), is_heard: false)
 }
 
-fn listed(tab: BrowserTab) -> List<Text> { tab.texts(css(".results strong")) }
-
 test "neither Undo nor Redo erases a result that the tab hadn't heard of" {
   tab = open_tab("/")
   find_the_break(tab)
@@ -34,7 +35,7 @@ test "neither Undo nor Redo erases a result that the tab hadn't heard of" {
   change_unheard(tab, job => job.record(beyond_box_2))
   tab.click(each("Undo", "Redo"))
   tab.reload()
-  expect listed(tab) == ["Box 8 · New hydrant", "Box 2 · Pharmacy"]
+  expect result_titles(tab) == ["Box 8 · New hydrant", "Box 2 · Pharmacy"]
 }
 
 test "a result is added to one that the tab hadn't heard of" {
@@ -42,7 +43,7 @@ test "a result is added to one that the tab hadn't heard of" {
   record(tab, "open", "continuous")
   change_unheard(tab, job => job.record(beyond_box_2))
   record(tab, "continuous", "open")
-  expect listed(tab) == ["Box 8 · New hydrant", "Box 2 · Pharmacy", "Box 7 · Bakery"]
+  expect result_titles(tab) == ["Box 8 · New hydrant", "Box 2 · Pharmacy", "Box 7 · Bakery"]
 }
 
 test "removing a result that has already gone doesn't remove the next one" {
@@ -50,7 +51,7 @@ test "removing a result that has already gone doesn't remove the next one" {
   find_the_break(tab)
   change_unheard(tab, job => job.remove_result(0, copy job.results[0]))
   tab.click("Remove result 1")
-  expect listed(tab) == ["Box 7 · Bakery"]
+  expect result_titles(tab) == ["Box 7 · Bakery"]
 }
 
 test "removing a spare's test that has already gone doesn't forget another's failure" {
@@ -59,7 +60,7 @@ test "removing a spare's test that has already gone doesn't forget another's fai
   for _ in 0..2 { record_spare(tab, "Failed") }
   change_unheard(tab, job => job.remove_spare_result(0, copy job.spare_results[0]))
   tab.click("Remove spare test 1")
-  expect listed(tab) == ["Box 8 · New hydrant", "Box 7 · Bakery", "Spare: Blue"]
+  expect result_titles(tab) == ["Box 8 · New hydrant", "Box 7 · Bakery", "Spare: Blue"]
 }
 
 test "a spare's test to a box that has gone isn't recorded" {
@@ -67,7 +68,7 @@ test "a spare's test to a box that has gone isn't recorded" {
   find_the_break(tab)
   change_unheard(tab, job => job.remove_box(8))
   record_spare(tab, "Good")
-  expect listed(tab) == ["Box 7 · Bakery"]
+  expect result_titles(tab) == ["Box 7 · Bakery"]
   expect tab.is_visible(refusal)
 }
 
@@ -93,9 +94,9 @@ test "looking for unheard changes doesn't undo more than one result that couldn'
   tab.set_storage_full(true)
   find_the_break(tab)
   tab.click("Undo")
-  expect listed(tab) == ["Box 8 · New hydrant"]
+  expect result_titles(tab) == ["Box 8 · New hydrant"]
   tab.click("Redo")
-  expect listed(tab) == ["Box 8 · New hydrant", "Box 7 · Bakery"]
+  expect result_titles(tab) == ["Box 8 · New hydrant", "Box 7 · Bakery"]
 }
 
 test "results that couldn't be saved are still there when the tab is shown again" {
@@ -105,7 +106,7 @@ test "results that couldn't be saved are still there when the tab is shown again
   find_the_break(tab)
   tab.hide()
   tab.show()
-  expect listed(tab) == ["Box 8 · New hydrant", "Box 7 · Bakery"]
+  expect result_titles(tab) == ["Box 8 · New hydrant", "Box 7 · Bakery"]
 }
 
 // A browser that's killed puts the :local area back as it was up to a minute before.
@@ -116,7 +117,7 @@ test "a result outlasts a browser that's killed" {
   record(tab, "continuous", "open")
   tab.store(:local, "job", on_disk, is_heard: false)
   tab.reload()
-  expect listed(tab) == ["Box 8 · New hydrant", "Box 7 · Bakery"]
+  expect result_titles(tab) == ["Box 8 · New hydrant", "Box 7 · Bakery"]
 }
 
 test "a job that an earlier version saved is opened, and carried on" {
@@ -124,17 +125,17 @@ test "a job that an earlier version saved is opened, and carried on" {
   old_save = `{"cable":{"boxes":[{"id":1},{"id":2}]},"results":[{"box_id":1,"toward_cabinet":"continuous","toward_button":"open"}]}`
   tab.store(:local, "job", old_save)
   tab.visit("/")
-  expect listed(tab) == ["Box 1"]
+  expect result_titles(tab) == ["Box 1"]
   record(tab, "open", "continuous")
   tab.reload()
-  expect listed(tab) == ["Box 1", "Box 2"]
+  expect result_titles(tab) == ["Box 1", "Box 2"]
 }
 
 test "a result from the old street isn't recorded in a new job that the tab hadn't heard of" {
   tab = open_tab("/")
   steps_unheard(tab, other => start_job(other, 12))
   record(tab, "open", "continuous")
-  expect listed(tab) == []
+  expect result_titles(tab) == []
 }
 
 test "a reading that's being entered isn't carried into another tab's new job" {
@@ -249,7 +250,7 @@ test "a result at a box that has gone isn't counted at the one that was added in
   })
 
   record_at(tab, "Box 12 · School crossing", "open", "continuous")
-  expect listed(tab) == []
+  expect result_titles(tab) == []
   expect tab.is_visible(refusal)
 }
 
@@ -287,8 +288,7 @@ test "adding a spare doesn't undo what another tab did to the list" {
   change_unheard(tab, job => job.set_spares(["Blue", "Red"]))
   tab.type("Spare wires in the cable", "Core 7")
   tab.press("enter")
-  expect tab.texts(css(".conditions .badge")).sorted()
-    == ["Blue: not proven", "Core 7: not proven", "Red: not proven"]
+  expect badges(tab).sorted() == ["Blue: not proven", "Core 7: not proven", "Red: not proven"]
 }
 
 // The example with something changed beside each press's target. Box 8 is still requested.
@@ -329,7 +329,7 @@ test "a spare's failure counts, though another tab has respelled its name" {
   find_the_break(tab)
   change_unheard(tab, job => job.set_spares(["ORANGE", "Blue"]))
   record_spare(tab, "Failed")
-  expect tab.texts(css(".conditions .badge")) == ["ORANGE: failed", "Blue: not proven"]
+  expect badges(tab) == ["ORANGE: failed", "Blue: not proven"]
 }
 
 test "a tab that's shown again doesn't request a box that was marked unreachable meanwhile" {

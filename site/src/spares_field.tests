@@ -1,17 +1,15 @@
 import json
 import test_tabs { BrowserTab, css, open_tab, role }
 import ./job { Job }
-import ./steps { find_the_break, record, record_spare, start_job, verdict }
+import ./steps { badges, find_the_break, record, record_spare, start_job, verdict }
 
 with test_tabs
 
 const field = "Spare wires in the cable"
 
-fn listed(tab: BrowserTab) -> List<Text> {
-  tab.texts(css(".conditions .badge")).map(it => it.cut(':').0)
-}
+fn spare_names(tab: BrowserTab) -> List<Text> { badges(tab).map(it => it.cut(':').0) }
 
-fn enter(tab: BrowserTab, typed: Str) {
+fn type_and_enter(tab: BrowserTab, typed: Str) {
   tab.type(field, typed)
   tab.press("enter")
 }
@@ -20,16 +18,16 @@ test "Enter lists just the name that she typed, and nothing if it's empty or lis
   tab = open_tab("/")
   start_job(tab, 1)
   record(tab, "open", "continuous")
-  enter(tab, "Red")
+  type_and_enter(tab, "Red")
   record_spare(tab, "Failed")
-  enter(tab, "Red")
+  type_and_enter(tab, "Red")
   tab.press("enter")
-  expect listed(tab) == ["Red"]
+  expect spare_names(tab) == ["Red"]
   expect verdict(tab) == "No. Every spare has failed between the cabinet and box 1."
-  enter(tab, "A")
+  type_and_enter(tab, "A")
   expect verdict(tab) == "Not known yet. Test A between the cabinet and box 1."
-  enter(tab, "White,")
-  expect listed(tab) == ["Red", "A", "White"]
+  type_and_enter(tab, "White,")
+  expect spare_names(tab) == ["Red", "A", "White"]
 }
 
 test "a name that she erases goes at Enter, and nothing takes its place" {
@@ -38,7 +36,7 @@ test "a name that she erases goes at Enter, and nothing takes its place" {
   tab.click(role(:button, "Orange"))
   for _ in "Orange".chars { tab.press("backspace") }
   tab.press("enter")
-  expect listed(tab) == ["Blue"]
+  expect spare_names(tab) == ["Blue"]
   expect verdict(tab) == "Not known yet. Test Blue between box 7 and box 8."
 }
 
@@ -63,6 +61,6 @@ test "the list gains just what she typed, whichever keys she ends it with" {
     if is_correction { tab.click(role(:button, "Blue")) }
     tab.type(field, typed)
     for key in keys.words() { tab.press(key) }
-    expect (typed, listed(tab)) == (typed, expected_after(typed, is_correction))
+    expect (typed, spare_names(tab)) == (typed, expected_after(typed, is_correction))
   }
 }

@@ -80,6 +80,12 @@ pub fn skip(tab: BrowserTab, why: Str = "I can't get there") {
   tab.click(why)
 }
 
+pub fn set_access(tab: BrowserTab, number: Int, access: Str) {
+  tab.click("Describe the cable")
+  tab.type("Access to box {number}", access)
+  tab.click("Find the break")
+}
+
 pub fn toggle_unreachable(tab: BrowserTab, number: Int) {
   tab.click("Describe the cable")
   tab.click("Unreachable: box {number}")
@@ -102,6 +108,14 @@ pub fn move_box(tab: BrowserTab, number: Int, direction: Str, places: Size) {
 }
 
 pub fn advice(tab: BrowserTab) -> Text { tab.texts(css("#advice")).join("") }
+
+// The request's three times: the walk, at the box, and to finish.
+pub fn request_times(tab: BrowserTab) -> List<Text> { tab.texts(css(".costs dt + dd")) }
+
+pub fn time_to_finish(tab: BrowserTab) -> Text { request_times(tab)[2] }
+
+// The heading of each entry under "Results".
+pub fn result_titles(tab: BrowserTab) -> List<Text> { tab.texts(css(".results strong")) }
 
 // Each span's label in the drawing, with a dash for one that's drawn as cleared.
 pub fn chances(tab: BrowserTab) -> Text {
