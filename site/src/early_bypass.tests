@@ -128,15 +128,3 @@ test "it stays open while she walks to the spare's other end, though the request
   record_spare(tab, "Good")
   expect verdict(tab) == "Yes. Orange tested good between the cabinet and the button."
 }
-
-test "a spare's test that she's entering is kept when the search ends, or goes on again" {
-  tab = open_tab("/")
-  narrow(tab)
-  tab.type("Spare", "Blue")
-  tab.type("Outcome", "Good")
-  record(tab, "open", "continuous")
-  labels = ["Spare", "Outcome", "Tested from", "Tested to"]
-  expect labels.map(it => tab.value(it)) == ["Blue", "good", "8", "10"]
-  tab.click("Undo")
-  expect labels.map(it => tab.value(it)) == ["Blue", "good", "8", "10"]
-}

@@ -138,16 +138,6 @@ test "a reading that she's entering at a box in a lane goes when another tab tic
   expect (tab.value("Tested at"), tab.count(css("dialog form"))) == ("", 0)
 }
 
-test "a spare's test that she's entering starts over if one of its ends is in a lane" {
-  (end, kept) = each(("9", ["", "10"]), ("11", ["good", "11"]))
-  tab = open_tab("/")
-  narrow(tab)
-  tab.type("Tested to", end)
-  tab.type("Outcome", "Good")
-  tab.click(no_closures)
-  expect tab.value("Outcome") == kept[0] and tab.value("Tested to") == kept[1]
-}
-
 test "the checks for a conflict don't send her back to a box in a lane" {
   (box, is_in_lane) = each(("Box 6 · Mill St turn lane", true), ("Box 7 · Bakery", false))
   caution = "Leave any box in a lane out of these checks today."

@@ -1,7 +1,8 @@
 // Jobs with three boxes, which are few enough for a test to show every kind of them on the page.
 import json
-import test_tabs { BrowserTab, css }
+import test_tabs { BrowserTab }
 import ./job { BoxResult, Job, SpareResult }
+import ./steps { unfold_bypass }
 
 // Its results leave the spans between these two points suspect. The button is point 4.
 pub fn suspecting(from: Size, to: Size) -> Job {
@@ -20,5 +21,5 @@ pub fn test_spare(edit job: Job, wire: Str, from: Size, to: Size, is_good: Bool)
 // Opens the job, with its bypass unfolded.
 pub fn show(tab: BrowserTab, job: Job) {
   tab.store(:unsent, "job", json.encode(job))
-  if tab.count(css(".early:not([open])")) > 0 { tab.click("Bypass it now?") }
+  unfold_bypass(tab)
 }

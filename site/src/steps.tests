@@ -31,6 +31,10 @@ pub fn find_by_the_lane(tab: BrowserTab) {
   record(tab, "open", "continuous")
 }
 
+pub fn unfold_bypass(tab: BrowserTab) {
+  if tab.count(css(".early:not([open])")) > 0 { tab.click("Bypass it now?") }
+}
+
 pub fn record_spare(tab: BrowserTab, outcome: Str) {
   tab.type("Outcome", outcome)
   tab.click("Record spare")
@@ -42,11 +46,6 @@ pub fn record_spare_over(tab: BrowserTab, wire: Str, from: Str, to: Str, outcome
   tab.type("Tested from", from)
   tab.type("Tested to", to)
   record_spare(tab, outcome)
-}
-
-// What the form for a spare's test holds.
-pub fn entered(tab: BrowserTab) -> List<Text> {
-  ["Spare", "Outcome", "Tested from", "Tested to"].map(label => tab.value(label))
 }
 
 pub fn verdict(tab: BrowserTab) -> Text { tab.texts(css(".verdict strong")).join("") }
