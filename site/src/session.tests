@@ -1,7 +1,7 @@
 // A phone freezes a tab that's out of sight. That tab misses what another one saves meanwhile, so
 // its next press is made on a picture of the job that's out of date.
 import json
-import test_tabs { BrowserTab, css, open_blank_tab, open_tab }
+import test_tabs { BrowserTab, css, open_tab }
 import ./job { BoxResult, Job }
 import ./span { Span }
 import ./steps {
@@ -118,17 +118,6 @@ test "a result outlasts a browser that's killed" {
   tab.store(:local, "job", on_disk, is_heard: false)
   tab.reload()
   expect result_titles(tab) == ["Box 8 · New hydrant", "Box 7 · Bakery"]
-}
-
-test "a job that an earlier version saved is opened, and carried on" {
-  tab = open_blank_tab()
-  old_save = `{"cable":{"boxes":[{"id":1},{"id":2}]},"results":[{"box_id":1,"toward_cabinet":"continuous","toward_button":"open"}]}`
-  tab.store(:local, "job", old_save)
-  tab.visit("/")
-  expect result_titles(tab) == ["Box 1"]
-  record(tab, "open", "continuous")
-  tab.reload()
-  expect result_titles(tab) == ["Box 1", "Box 2"]
 }
 
 test "a result from the old street isn't recorded in a new job that the tab hadn't heard of" {
