@@ -7,7 +7,7 @@ import ./survey { Point, Survey }
 // Planning takes time that grows with the cube of this, and has to keep up on a phone.
 pub const max_boxes = 50
 
-pub type Minutes = Int where 0 <= it <= 999, "Enter whole minutes, from 0 to 999."
+pub type Minutes = Int where 0 <= it <= 999
 
 pub table Access | label: Str {
   sidewalk       | "In the sidewalk"

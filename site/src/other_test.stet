@@ -1,9 +1,7 @@
 // A dialog for a test that the page didn't request. The technician knows the street best.
 import widgets/dialog
 import ./cable { Cable }
-import ./job { BoxResult }
 import ./reading_form { ReadingForm }
-import ./request_card
 import ./words
 
 var is_open = false
@@ -12,11 +10,6 @@ var chosen_id: Int? = none
 pub fn ask(box_id: Int?) {
   @chosen_id = box_id
   @is_open = true
-}
-
-fn record(measured: BoxResult) {
-  @is_open = false
-  request_card.record(measured)
 }
 
 pub view OtherTestDialog(cable: Cable) {
@@ -40,7 +33,7 @@ pub view OtherTestDialog(cable: Cable) {
         </select>
       </label>
       if @testable_id is some(box_id) {
-        <ReadingForm key={box_id} box_id={box_id} on.record={record(value)}><Cancel/></ReadingForm>
+        <ReadingForm key={box_id} box_id={box_id} on.record={@is_open = false}><Cancel/></ReadingForm>
       } else {
         <div class="row"><Cancel/></div>
       }

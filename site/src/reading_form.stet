@@ -1,15 +1,19 @@
-// Asks what the meter showed at one box.
+// Asks what the meter showed at one box, and records it.
 import ./job { BoxResult }
 import ./readings { Continuity }
+import ./session
 
 // Give this a `key` for each box, so that half an answer is never carried over to another.
-pub view ReadingForm(box_id: Int, on.record: BoxResult, children: view()) {
+pub view ReadingForm(box_id: Int, on.record, children: view()) {
   var toward_cabinet: Continuity? = none
   var toward_button: Continuity? = none
 
   fn record() {
     (some(cabinet_side), some(button_side)) = (@toward_cabinet, @toward_button) else return
-    on.record(BoxResult { box_id, toward_cabinet: cabinet_side, toward_button: button_side })
+    measured = BoxResult { box_id, toward_cabinet: cabinet_side, toward_button: button_side }
+    on.record()
+    session.change(it => it.record(measured))
+    Window.focus("advice")
   }
 
   <form on.submit={record()}>

@@ -3,7 +3,7 @@ import icons { Icon }
 import widgets/menus
 import ./cable { RoadBox }
 import ./instructions
-import ./job { BoxResult, Job }
+import ./job { Job }
 import ./planner { Candidate }
 import ./reading_form { ReadingForm }
 import ./session
@@ -25,7 +25,7 @@ pub view RequestCard(job: Job, best: Candidate) {
       <p class="alert warning">{warning}</p>
     }
     <p>"At the box, part the wire's splice, meter each half to ground, and join it again."</p>
-    <ReadingForm key={box.id} box_id={box.id} on.record={record(value)}>
+    <ReadingForm key={box.id} box_id={box.id}>
       <menus.Menu class="ghost">
         view label() { <Icon name={icons.ban}/>"It's unreachable" }
         <menus.MenuItem on.click={skip(box.id, is_there: false)}>
@@ -37,11 +37,6 @@ pub view RequestCard(job: Job, best: Candidate) {
       </menus.Menu>
     </ReadingForm>
   </section>
-}
-
-pub fn record(measured: BoxResult) {
-  session.change(it => it.record(measured))
-  Window.focus("advice")
 }
 
 fn skip(box_id: Int, is_there: Bool) {

@@ -1,7 +1,7 @@
 // One run of cable between two neighboring points, and how likely it is to hold the break.
 import json { Json }
 
-pub type Length = Int where 1 <= it <= 99_999, "Enter a whole number from 1 to 99,999."
+pub type Length = Int where 1 <= it <= 99_999
 
 pub const max_length = 99_999
 

@@ -15,6 +15,10 @@ type SpanState = suspect | cleared | faulty
 // A cable with too many boxes to fit gives each span this many pixels, and scrolls sideways.
 const least_span_width = 23
 
+// It scrolls to show this many spans before the point that matters. On a phone, that puts the point
+// near the middle.
+const leading_spans = 6
+
 pub view Street(job: Job, step: Step, repair: Repair?) {
   live count = job.cable.span_count()
   live point_to_show = match step {
@@ -26,7 +30,7 @@ pub view Street(job: Job, step: Step, repair: Repair?) {
   task keep_in_view {
     restart on @point_to_show
 
-    Window.scroll("street", (@point_to_show - 6) * least_span_width, 0)
+    Window.scroll("street", (@point_to_show - leading_spans) * least_span_width, 0)
   }
 
   <figure class="street">
