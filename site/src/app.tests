@@ -1,7 +1,29 @@
 import test_tabs { BrowserTab, css, open_tab }
-import ./steps { advice, chances, find_the_break, result_titles }
+import ./steps {
+  advice, bypass_time, chances, find_the_break, record, record_spare, report, result_titles,
+  time_to_finish, verdict,
+}
 
 with test_tabs
+
+test "the example goes as README.md walks through it" {
+  tab = open_tab("/")
+  if each(false, true) {
+    for label in ["New job", "Use the example", "Find the break"] { tab.click(label) }
+  }
+
+  expect advice(tab) == "Box 8 · New hydrant" and time_to_finish(tab) == "32 min"
+  record(tab, "open", "continuous")
+  expect advice(tab) == "Box 7 · Bakery" and chances(tab).ends_with("% - - - - -")
+  record(tab, "continuous", "open")
+  expect advice(tab) == "The break is between box 7 and box 8"
+  expect verdict(tab) == "Not known yet. Test Orange between box 7 and box 8."
+  record_spare(tab, "Failed")
+  expect verdict(tab) == "Not known yet. Test Blue between box 7 and box 8."
+  record_spare(tab, "Good")
+  expect verdict(tab) == "Yes. Blue tested good between box 7 and box 8."
+  expect bypass_time(tab) == "About 21 min." and report(tab).contains(verdict(tab))
+}
 
 test "every screen fits a small phone, even with long names" {
   tab = open_tab("/")
