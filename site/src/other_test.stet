@@ -33,7 +33,9 @@ pub view OtherTestDialog(cable: Cable) {
         </select>
       </label>
       if @testable_id is some(box_id) {
-        <ReadingForm key={box_id} box_id={box_id} on.record={@is_open = false}><Cancel/></ReadingForm>
+        <ReadingForm key={box_id} box_id={box_id} on.record={@is_open = false}>
+          <Cancel/>
+        </ReadingForm>
       } else {
         <div class="row"><Cancel/></div>
       }

@@ -145,6 +145,7 @@ fn Job.repair(self, fault: Stretch) -> Repair {
       @order_agrees_with_rank(best, other)
     }
 
+    // A spare that's proven over the gap has an offer there, so the best offer is proven too.
     prove if bypass.choose(@spares, gap, @spare_tests())?.is_proven else false {
       any it in offers { it.ends == gap and it.is_proven }
     }
@@ -177,12 +178,7 @@ fn Job.offers_around(self, gap: Stretch) -> List<Offer> {
   (survey, tests) = (@cable.survey(), @spare_tests())
   var offers = List<Offer>()
   for from in 0..=gap.from {
-    invariant every done in 0..from {
-      every to in gap.to..=@cable.span_count() { @has_offer_if_allowed(offers, done, to) }
-    }
-
     for to in gap.to..=@cable.span_count() {
-      invariant every it in offers { it.ends.covers(gap) and @is_sound(it) }
       invariant every done in 0..from {
         every end in gap.to..=@cable.span_count() { @has_offer_if_allowed(offers, done, end) }
       }
@@ -264,6 +260,7 @@ pub proof fn Job.wider_ends_are_quicker(self, repair: Repair) {
     and offer.seconds < @stated_seconds(repair.gap, offer.is_proven)
 
   if repair.verdict is :proposed(offer) {
+    // The same spare would do over the gap, as proven and shorter, so only time favors these ends.
     prove @allows(offer.wire, repair.gap)
     prove @is_no_worse(offer, offer.wire, repair.gap)
     prove is_trusted(offer.wire, repair.gap, @spare_tests()) == offer.is_proven
