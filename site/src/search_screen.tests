@@ -160,3 +160,14 @@ test "the first test that's asked for comes with the warning, whatever its kind,
 
   expect not tab.has_text(css("main"), "First disconnect the cable")
 }
+
+test "a spare's test ends its own first warning, and leaves the one for the first box" {
+  at_box =
+    "First disconnect the cable, prove it dead, and strap the button's wire to ground at both ends."
+  for_spare = "First disconnect the cable, and prove it dead."
+  tab = open_tab("/")
+  tab.click("Bypass it now?")
+  expect tab.is_visible(at_box) and tab.is_visible(for_spare)
+  record_spare(tab, "Failed")
+  expect tab.is_visible(at_box) and not tab.is_visible(for_spare)
+}
